@@ -1,0 +1,26 @@
+# Notes
+
+## Open questions about the spec
+
+- **Which direction is "weakest"?** On a trunk that isn't round, the direction with the lowest
+  section modulus needn't be the one that has lost the greatest share. The spec defines strength as
+  the modulus, so the lowest modulus is the weakest, and it's compared with the solid outline bent
+  the same way. If another direction has lost a greater share, the report gives that too.
+- **How wide is a wound?** The file only says that it's there at an angle. It's taken to reach
+  halfway to the sound drilling on each side. The real edge could be nearer or farther.
+- **Does a wound have a radius?** The spec can be read either way, so it may be given or left out.
+- **What is "overly sparse"?** Here it's more than 60° between two neighboring readings, or more than
+  120° between two radii. These figures are the builder's, and an arborist should confirm them.
+
+## Rules that must always hold
+
+1. I never get a figure from impossible measurements, or from a file with a line that wasn't
+   understood. I'm told what's wrong.
+2. I never get a figure when a wide stretch of the trunk wasn't measured.
+3. No wood is counted in an open wound, however narrow it is and whatever is on either side.
+4. Strength is taken about the balance point of the wood that's left, out to the farthest of that
+   wood, and is compared with the same outline if solid.
+5. No direction is weaker than the one that I'm given, even between my drillings.
+6. The order of my lines, my unit of length and where I start my angles don't change the loss.
+
+## Other rules
