@@ -24,3 +24,7 @@
 6. The order of my lines, my unit of length and where I start my angles don't change the loss.
 
 ## Other rules
+
+- A thickness of 0 is an open wound, and an angle of 360 is the same as 0.
+- A line uses commas or spaces but not both, so that a decimal comma can't split a number in two.
+- Numbers are rounded to six places. A radius has to be from 0.000001 to 1,000,000.

@@ -1,0 +1,53 @@
+fn sound(line: Int, bearing: Bearing, radius: Distance, thickness: Distance) -> Reading {
+  Reading { line, bearing, finding: :sound(Drilling { radius, thickness }) }
+}
+
+test "fields are split by spaces, tabs or commas" {
+  text = each("22.5 30 4.25", " 22.5\t30  4.25 # soft", "22.5,30,4.25\r\n", "22.5, 30, 4.25")
+  expect parse_all(text) == [sound(1, 22.5, 30, 4.25)]
+}
+
+test "a byte-order mark, a header, comments and blank lines hold no readings" {
+  expect parse_all("\u{feff}Angle,Radius,Thickness\n# oak\n\n0,30,30\n") == [sound(4, 0, 30, 30)]
+}
+
+test "a wound may have a radius" {
+  expect parse_all(each("90 30 open", "90 30 OPEN", "90 30 0", "90 30 0.0000001"))
+    == [Reading { line: 1, bearing: 90, finding: :wound(30) }]
+  expect parse_all(each("90 open", "90,open", "90,,open"))
+    == [Reading { line: 1, bearing: 90, finding: :wound(none) }]
+}
+
+test "360 is north, and extra places are rounded" {
+  expect parse_all("360 30 5") == [sound(1, 0, 30, 5)]
+  expect parse_all("51.42857142857143 30 5") == [sound(1, 51.428571, 30, 5)]
+}
+
+test "a line with the wrong fields is refused" {
+  text = each("90", "90 30", "90 30 5 5", "90 30,5", "90 30 5 open", "open")
+  expect parse_all("0 30 5\n{text}") fails BadLine { line: 2, mistake: :wrong_fields }
+}
+
+test "an impossible angle is refused" {
+  angle = each("-1", "360.1", "north", "nan", "1e300")
+  expect parse_all("{angle} 30 5") fails BadLine { line: 1, mistake: :bad_angle }
+}
+
+test "an impossible radius is refused, even at a wound" {
+  radius = each("0", "-30", "30cm", "inf", "1000001", "1e-9")
+  expect parse_all("0 {radius} {each("5", "open")}") fails BadLine { line: 1, mistake: :bad_radius }
+}
+
+test "an impossible thickness is refused" {
+  thickness = each("-1", "opne", "nan", "")
+  expect parse_all("0,30,{thickness}") fails BadLine { line: 1, mistake: :bad_thickness }
+  expect parse_all("0 30 30.01") fails BadLine { line: 1, mistake: :too_thick }
+}
+
+test "columns in another order aren't taken for the usual ones" {
+  expect parse_all("angle thickness radius\n0 30 30") fails BadLine { line: 1, .. }
+}
+
+test "what's written reads back the same" (bearing: Bearing, a: Distance, b: Distance) {
+  expect parse_all("{bearing} {max(a, b)} {min(a, b)}") == [sound(1, bearing, max(a, b), min(a, b))]
+}
