@@ -28,3 +28,6 @@
 - A thickness of 0 is an open wound, and an angle of 360 is the same as 0.
 - A line uses commas or spaces but not both, so that a decimal comma can't split a number in two.
 - Numbers are rounded to six places. A radius has to be from 0.000001 to 1,000,000.
+- Two readings less than 0.01° apart are refused as the same hole, even if they agree.
+- A trunk that's open at every angle is refused. One with any sound drilling gets a figure.
+- Only the first problem in a file is reported.

@@ -1,0 +1,81 @@
+// Decides whether the readings, taken together, are enough to describe a trunk.
+import ./reading { Degrees, Reading, full_turn }
+
+// Readings that are closer than this are the same hole.
+pub const min_gap: Degrees = 0.01
+pub const max_gap: Degrees = 60
+
+// This allows one wound without a radius among readings that are as far apart as they may be.
+pub const max_outline_gap: Degrees = 120
+
+// Readings in clockwise order from north. A section can only be built from one of these.
+pub type Survey { pub readonly readings: List<Reading> }
+  claim is_enough(@readings)
+
+pub type Flaw =
+  | no_readings
+  | same_angle(Gap)
+  | unmeasured(Gap)
+  | no_sound_wood
+  | unknown_outline(Gap)
+
+// The stretch from one reading clockwise to the next.
+pub data Gap { from: Reading, to: Reading, width: Degrees }
+
+// The limits are written out again here, so that a slip in a constant can't change the promise.
+spec fn is_enough(readings: [Reading]) -> Bool {
+  is_spaced(readings, 0.01, 60)
+    and readings.any(reading => not reading.is_wound())
+    and is_spaced(readings.filter(reading => reading.radius() is not none), 0.01, 120)
+}
+
+// Each step around the trunk is within the limits, including the one that crosses north.
+pub spec fn is_spaced(readings: [Reading], least: Degrees, most: Degrees) -> Bool {
+  readings.size > 0
+    and least <= readings[0].bearing + 360 - readings[readings.size - 1].bearing <= most
+    and every i in 1..readings.size {
+      least <= readings[i].bearing - readings[i - 1].bearing <= most
+    }
+}
+
+pub fn Survey.of(unordered: [Reading]) -> Survey {
+  // Just the sparse and contradictory sets are refused, and no reading is dropped or changed.
+  claim succeeds == is_enough(unordered.sorted_by(reading => reading.bearing))
+  claim if succeeds { is_permutation(result.readings, unordered) }
+
+  readings = unordered.sorted_by(reading => reading.bearing)
+  if readings.is_empty() { fail Flaw.no_readings }
+  if first_gap_outside(readings, min_gap, max_gap) is some(gap) {
+    fail if gap.width < min_gap { Flaw.same_angle(gap) } else { Flaw.unmeasured(gap) }
+  }
+
+  if readings.all(reading => reading.is_wound()) { fail Flaw.no_sound_wood }
+  with_radius = readings.filter(reading => reading.radius() is not none)
+  if first_gap_outside(with_radius, min_gap, max_outline_gap) is some(gap) {
+    fail Flaw.unknown_outline(gap)
+  }
+
+  Survey { readings }
+}
+
+fn first_gap_outside(readings: [Reading], least: Degrees, most: Degrees) -> Gap? {
+  claim if readings.size > 0 { (result is none) == is_spaced(readings, least, most) }
+
+  for index in 0..readings.size {
+    gap = gap_after(readings, index)
+    if not least <= gap.width <= most { return gap }
+  }
+
+  none
+}
+
+pub fn gap_after(readings: [Reading], index: Int) -> Gap {
+  require 0 <= index < readings.size
+
+  from = readings[index]
+  if readings.get(index + 1) is some(to) {
+    Gap { from, to, width: to.bearing - from.bearing }
+  } else {
+    Gap { from, to: readings[0], width: readings[0].bearing + full_turn - from.bearing }
+  }
+}

@@ -1,0 +1,47 @@
+import ./trunks { every_step, survey_of }
+
+fn drilled_at(angles: Str) -> Text { angles.words().map(angle => "{angle} 30 5\n").join("") }
+
+test "six even readings are enough, in any order" {
+  survey = survey_of(drilled_at("190 10 310 70 250 130"))
+  expect survey.readings.map(reading => reading.line) == [2, 4, 6, 1, 5, 3]
+}
+
+test "an empty file is refused" { expect survey_of(each("", "# oak\n")) fails :no_readings }
+
+test "too few readings are refused" {
+  expect survey_of(drilled_at("0")) fails :unmeasured(Gap { width: 360, .. })
+  expect survey_of(drilled_at("0 90 180 270")) fails :unmeasured(Gap { width: 90, .. })
+}
+
+test "many readings don't make up for a gap, even one across north" {
+  expect survey_of(drilled_at("0 10 20 30 90.5 150 200 250 300")) fails :unmeasured(Gap {
+    width: 60.5,
+    ..,
+  })
+
+  expect survey_of(drilled_at("31 60 90 120 150 180 210 240 270 300 330")) fails :unmeasured(Gap {
+    width: 61,
+    ..,
+  })
+}
+
+test "two readings at one angle are refused" {
+  extra = each("60 30 5", "60 open", "60.009 30 9", "360 30 9", "359.995 open")
+  expect survey_of(every_step(60, _ => "30 5") + extra) fails :same_angle(_)
+}
+
+test "a trunk that's open all the way around is refused" {
+  finding = each("open", "30 open", "30 0")
+  expect survey_of(every_step(45, _ => finding)) fails :no_sound_wood
+}
+
+test "a wide wound needs a radius" {
+  expect survey_of(every_step(60, angle => if angle == 0 { "open" } else { "30 5" })).readings.size
+    == 6
+  expect survey_of(every_step(45, angle => if angle <= 45 {
+    "open"
+  } else {
+    "30 5"
+  })) fails :unknown_outline(Gap { width: 135, .. })
+}
