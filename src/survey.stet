@@ -11,6 +11,9 @@ pub const max_outline_gap: Degrees = 120
 // Readings in clockwise order from north. A section can only be built from one of these.
 pub type Survey { pub readonly readings: List<Reading> }
   claim is_enough(@readings)
+  claim every later in 0..@readings.size {
+    every earlier in 0..later { @readings[earlier].bearing < @readings[later].bearing }
+  }
 
 pub type Flaw =
   | no_readings
