@@ -31,3 +31,4 @@
 - Two readings less than 0.01° apart are refused as the same hole, even if they agree.
 - A trunk that's open at every angle is refused. One with any sound drilling gets a figure.
 - Only the first problem in a file is reported.
+- Beside a wound, a wall keeps its drilled thickness, but never reaches past the center.

@@ -1,0 +1,134 @@
+// A cross-section, and its strength when it's bent in any direction. The origin is the point that
+// the drill was aimed at, and angles are in degrees clockwise from north.
+import ./outline { Outline, blend }
+import ./survey { Survey, gap_after }
+import ./walls { walls_of }
+
+// The farthest wood can lie between two rays. On a circle that's an error of 2 parts in a million.
+const max_slice_degrees = 0.25
+
+// Three-point Gauss quadrature, as positions from 0 to 1 and their weights. It's exact for
+// polynomials up to the fifth degree, and a second moment is of the fourth degree in the radius.
+const samples: [(F64, F64)] = [
+  (0.5 - 0.15.sqrt(), 5.0 / 18),
+  (0.5, 8.0 / 18),
+  (0.5 + 0.15.sqrt(), 5.0 / 18),
+]
+
+pub data Point { east: F64, north: F64 }
+
+pub fn Point.at(angle: F64, distance: F64) -> Point {
+  Point { east: distance * angle.to_radians().sin(), north: distance * angle.to_radians().cos() }
+}
+
+fn Point.minus(self, other: Point) -> Point {
+  Point { east: @east - other.east, north: @north - other.north }
+}
+
+fn Point.dot(self, other: Point) -> F64 { @east * other.east + @north * other.north }
+
+// The wood along one line toward the center.
+pub data Ray { outer: Point, inner: Point }
+
+data Bit { at: Point, area: F64 }
+
+// Sums of each bit's area times the products of its offsets from the balance point.
+data Moments { east_east: F64 = 0, east_north: F64 = 0, north_north: F64 = 0 }
+
+pub type Section {
+  pub readonly area: F64,
+  pub readonly balance: Point,
+  pub readonly rays: List<Ray>,
+  moments: Moments,
+}
+
+pub fn Section.of_sound_wood(survey: Survey) -> Section {
+  var wood = Wood { outline: Outline.of(survey) }
+  for wall in walls_of(survey) {
+    // Beside a wound the outline can narrow while the wall doesn't, so the wood ends at the center.
+    wood.add(F64(wall.from), F64(wall.to), (share, radius) => {
+      min(blend(F64(wall.from_thickness), F64(wall.to_thickness), share), radius)
+    })
+  }
+
+  wood.into_section()
+}
+
+pub fn Section.if_solid(survey: Survey) -> Section {
+  var wood = Wood { outline: Outline.of(survey) }
+  for index in 0..survey.readings.size {
+    gap = gap_after(survey.readings, index)
+    wood.add(F64(gap.from.bearing), F64(gap.from.bearing + gap.width), (_, radius) => radius)
+  }
+
+  wood.into_section()
+}
+
+// The section modulus for bending toward this angle or away from it. The bending axis is at right
+// angles to that, through the balance point.
+pub fn Section.modulus(self, toward: F64) -> F64 {
+  way = Point.at(toward, 1)
+  second_moment = @moments.east_east * way.east * way.east
+    + 2 * @moments.east_north * way.east * way.north
+    + @moments.north_north * way.north * way.north
+
+  // The inner ends count too, since they can be the farthest if half of the trunk is open.
+  var farthest = 0.0
+  for ray in @rays {
+    farthest = max(farthest, ray.outer.minus(@balance).dot(way).abs())
+    farthest = max(farthest, ray.inner.minus(@balance).dot(way).abs())
+  }
+
+  second_moment / farthest
+}
+
+// A section that's being built.
+type Wood { outline: Outline, bits: List<Bit> = [], rays: List<Ray> = [] }
+
+// Adds the wood between two angles. `thickness` is given the share of the way from one to the
+// other, and the radius there.
+fn Wood.add(edit self, from: F64, to: F64, thickness: fn(F64, F64) -> F64) {
+  require from < to
+
+  slices = ((to - from) / max_slice_degrees).ceil().to_int() else panic("a gap is at most 60°")
+  for index in 0..=slices {
+    share = F64(index) / F64(slices)
+    angle = blend(from, to, share)
+    radius = @outline.radius_at(angle)
+    inner_radius = radius - thickness(share, radius)
+    @rays.push(Ray { outer: Point.at(angle, radius), inner: Point.at(angle, inner_radius) })
+  }
+
+  slice_radians = (to - from).to_radians() / F64(slices)
+  for index in 0..slices {
+    for (around, around_weight) in samples {
+      share = (F64(index) + around) / F64(slices)
+      angle = blend(from, to, share)
+      radius = @outline.radius_at(angle)
+      depth = thickness(share, radius)
+      for (inward, inward_weight) in samples {
+        distance = radius - depth * inward
+        area = distance * slice_radians * around_weight * depth * inward_weight
+        @bits.push(Bit { at: Point.at(angle, distance), area })
+      }
+    }
+  }
+}
+
+fn Wood.into_section(take self) -> Section {
+  area = @bits.sum(bit => bit.area)
+  balance = Point {
+    east: @bits.sum(bit => bit.area * bit.at.east) / area,
+    north: @bits.sum(bit => bit.area * bit.at.north) / area,
+  }
+
+  var moments = Moments {}
+  for bit in @bits {
+    offset = bit.at.minus(balance)
+    moments.east_east += bit.area * offset.east * offset.east
+    moments.east_north += bit.area * offset.east * offset.north
+    moments.north_north += bit.area * offset.north * offset.north
+  }
+
+  Section { area, balance, rays: @rays, moments }
+}
