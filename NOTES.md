@@ -32,3 +32,4 @@
 - A trunk that's open at every angle is refused. One with any sound drilling gets a figure.
 - Only the first problem in a file is reported.
 - Beside a wound, a wall keeps its drilled thickness, but never reaches past the center.
+- If two directions are equally weak, as mirror images are, the report names just one of them.

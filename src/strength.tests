@@ -1,0 +1,58 @@
+import ./section { Point }
+import ./trunks { every_step, survey_of }
+
+fn assessment_of(text: Str) -> Assessment { assess(survey_of(text)) }
+
+test "a solid trunk has lost nothing" {
+  assessment = assessment_of(every_step(45, angle => "{30 + angle / 45} {30 + angle / 45}"))
+  expect assessment.bendings.all(bending => bending.percent_lost() == 0)
+}
+
+test "a tube loses the fourth power of its hollow share, in every direction" {
+  assessment = assessment_of(every_step(60, _ => "30 9"))
+  expect assessment.weakest().percent_lost().round_to(4) == 24.01
+  expect assessment.is_even()
+}
+
+test "the weakest direction is through the thin side, between two drillings" {
+  assessment =
+    assessment_of(every_step(45, angle => if angle is 45 | 90 { "30 2" } else { "30 15" }))
+  expect assessment.weakest().toward == 67.5
+  expect not assessment.is_even()
+}
+
+test "it follows an off-center cavity to an angle that no drilling or midpoint has" {
+  // The cavity's radius is 20, and its center is 8 away at 37°.
+  assessment = assessment_of(every_step(15, angle => {
+    way = Point.at(F64(angle - 37), 8)
+    "30 {30 - way.north - (400 - way.east * way.east).sqrt()}"
+  }))
+
+  expect (assessment.weakest().toward - 37).abs() <= 0.2
+}
+
+test "an oval trunk is weakest across its narrow way, though it has lost more along the other" {
+  assessment = assessment_of(every_step(5, angle => {
+    way = Point.at(F64(angle), 1)
+    "{1 / (way.east / 40).hypot(way.north / 20)} 5"
+  }))
+
+  expect min(assessment.weakest().toward, 180 - assessment.weakest().toward) <= 2.5
+  expect (assessment.greatest_loss().toward - 90).abs() <= 2.5
+}
+
+// The figures come from a separate integration. Its two weakest directions are mirror images.
+test "a trunk with a waist is weakest on a slant" {
+  assessment = assessment_of(every_step(30, angle => {
+    match angle % 180 {
+      0 => "20 16"
+      30 | 150 => "23 14"
+      60 | 120 => "33 6"
+      else => "42 3"
+    }
+  }))
+
+  expect (assessment.weakest().toward - 90).abs().round_to(1) == 90 - 21.4
+  expect (assessment.weakest().modulus / 11_088.6).is_near(1, 0.001)
+  expect assessment.greatest_loss().toward == 90
+}
