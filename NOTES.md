@@ -33,3 +33,6 @@
 - Only the first problem in a file is reported.
 - Beside a wound, a wall keeps its drilled thickness, but never reaches past the center.
 - If two directions are equally weak, as mirror images are, the report names just one of them.
+- The loss can be below zero, as when a wound takes away a ridge that was the farthest wood. It's
+  shown as it is, with a caution.
+- The weakest direction is "any" if every direction's modulus is within 0.05% of the lowest.

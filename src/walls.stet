@@ -1,5 +1,5 @@
 // Decides where around the trunk there is wood. Everything that's outside these walls is wound.
-import ./reading { Degrees, Distance, Reading }
+import ./reading { Degrees, Distance, Reading, full_turn }
 import ./survey { Gap, Survey, gap_after }
 
 // A stretch of wood whose thickness changes evenly with the angle. It runs clockwise, and its
@@ -79,4 +79,18 @@ fn wall_in(gap: Gap) -> Wall? {
 
 fn even_wall(from: Degrees, to: Degrees, thickness: Distance) -> Wall {
   Wall { from, to, from_thickness: thickness, to_thickness: thickness }
+}
+
+// A stretch with no wood. As with a wall, its angles may go on past 360.
+pub data Opening { from: Degrees, to: Degrees }
+
+pub fn openings_of(survey: Survey) -> List<Opening> {
+  walls = walls_of(survey)
+  var openings = List<Opening>()
+  for index, wall in walls {
+    to = if walls.get(index + 1) is some(next) { next.from } else { walls[0].from + full_turn }
+    if wall.to < to { openings.push(Opening { from: wall.to, to }) }
+  }
+
+  openings
 }

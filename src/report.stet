@@ -1,0 +1,101 @@
+// Words the results for the arborist.
+import unicode
+import ./strength { Assessment, Bending, assess, steps_per_degree }
+import ./survey { Survey }
+import ./walls { openings_of }
+
+const table_step_degrees = 15
+
+pub fn report(survey: Survey) -> Text {
+  assessment = assess(survey)
+  [verdict(assessment), details(survey, assessment), direction_table(assessment), footnote].join(
+    "\n"
+  )
+}
+
+const footnote: Text =
+  "Angles are clockwise from north. Lengths are in the file's unit, and moduli in its cube.\n"
+
+fn verdict(assessment: Assessment) -> Text {
+  weakest = assessment.weakest()
+  greatest = assessment.greatest_loss()
+  var text = "Strength lost      {loss(weakest)} in the weakest direction\n"
+  if assessment.is_even() {
+    text.add("Weakest direction  any, since it's equally strong every way\n")
+  } else {
+    text.add("Weakest direction  bending toward {both_ways(weakest.toward)}\n")
+    text.add(
+      "Bending axis       {both_ways((weakest.toward + 90).floor_mod(180))}, through the balance point\n"
+    )
+  }
+
+  text.add(
+    "Section modulus    {figure(weakest.modulus)}, against {figure(weakest.solid_modulus)} if solid\n"
+  )
+  if loss(greatest) != loss(weakest) {
+    text.add("Greatest loss      {loss(greatest)}, bending toward {both_ways(greatest.toward)}\n")
+  }
+
+  if weakest.percent_lost().round_to(1) < 0 {
+    text.add(
+      "Caution            the loss is below zero because the farthest wood is now nearer the axis.\n"
+    )
+    text.add("                   It doesn't mean that the damage has made the tree safer.\n")
+  }
+
+  text
+}
+
+fn details(survey: Survey, assessment: Assessment) -> Text {
+  radii = survey.readings.filter_map(reading => reading.radius())
+  least = radii.min() else panic("a survey has radii")
+  most = radii.max() else panic("a survey has radii")
+  range = if least == most { exact(least) } else { "{exact(least)} to {exact(most)}" }
+  wounds =
+    openings_of(survey).map(opening => "{bearing(F64(opening.from))} to {bearing(F64(opening.to))}")
+  """
+    Readings           {survey.readings.size}, with a radius of {range}
+    Open wounds        {if wounds.is_empty() { "none" } else { wounds.join(", ") }}
+    Sound wood         {percent(100 * assessment.wood.area / assessment.solid.area)} of the area
+    Balance point      {balance(assessment, F64(most))}
+
+    """
+}
+
+fn balance(assessment: Assessment, radius: F64) -> Text {
+  point = assessment.wood.balance
+  distance = point.east.hypot(point.north)
+  if distance < radius / 10_000 { return "at the center" }
+  "{figure(distance)} from the center, toward {bearing(point.east.atan2(point.north).to_degrees())}"
+}
+
+fn direction_table(assessment: Assessment) -> Text {
+  var rows: List<List<Text>> = [["Bending toward", "Modulus", "If solid", "Lost"]]
+  for angle in 0..180 by table_step_degrees {
+    bending = assessment.bendings[angle * steps_per_degree]
+    rows.push([
+      "{angle}° or {angle + 180}°",
+      figure(bending.modulus),
+      figure(bending.solid_modulus),
+      loss(bending),
+    ])
+  }
+
+  unicode.format_table(rows, [:right, :right, :right, :right])
+}
+
+fn loss(bending: Bending) -> Text { percent(bending.percent_lost()) }
+
+fn percent(number: F64) -> Text { "{number.round_to(1).to_fixed(1)}%" }
+
+fn both_ways(toward: F64) -> Text { "{bearing(toward)} or {bearing(toward + 180)}" }
+
+fn bearing(angle: F64) -> Text { "{angle.round_to(1).floor_mod(360).to_fixed(1)}°" }
+
+// Shows at least four significant digits, whatever the unit.
+fn figure(number: F64) -> Text {
+  magnitude = number.log10().floor().to_int() else panic("a section's figures are positive")
+  number.to_fixed(max(3 - magnitude, 0))
+}
+
+pub fn exact<D: Decimal>(number: D) -> Text { number.text().without_trailing_zeros() }
