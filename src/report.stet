@@ -1,5 +1,6 @@
 // Words the results for the arborist.
 import unicode
+import ./sketch { sketch }
 import ./strength { Assessment, Bending, assess, steps_per_degree }
 import ./survey { Survey }
 import ./walls { openings_of }
@@ -8,9 +9,13 @@ const table_step_degrees = 15
 
 pub fn report(survey: Survey) -> Text {
   assessment = assess(survey)
-  [verdict(assessment), details(survey, assessment), direction_table(assessment), footnote].join(
-    "\n"
-  )
+  [
+    verdict(assessment),
+    details(survey, assessment),
+    direction_table(assessment),
+    sketch(survey, assessment),
+    footnote,
+  ].join("\n")
 }
 
 const footnote: Text =
@@ -47,9 +52,8 @@ fn verdict(assessment: Assessment) -> Text {
 }
 
 fn details(survey: Survey, assessment: Assessment) -> Text {
-  radii = survey.readings.filter_map(reading => reading.radius())
-  least = radii.min() else panic("a survey has radii")
-  most = radii.max() else panic("a survey has radii")
+  least = survey.smallest_radius()
+  most = survey.largest_radius()
   range = if least == most { exact(least) } else { "{exact(least)} to {exact(most)}" }
   wounds =
     openings_of(survey).map(opening => "{bearing(F64(opening.from))} to {bearing(F64(opening.to))}")

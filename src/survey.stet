@@ -1,5 +1,5 @@
 // Decides whether the readings, taken together, are enough to describe a trunk.
-import ./reading { Degrees, Reading, full_turn }
+import ./reading { Degrees, Distance, Reading, full_turn }
 
 // Readings that are closer than this are the same hole.
 pub const min_gap: Degrees = 0.01
@@ -60,6 +60,12 @@ pub fn Survey.of(unordered: [Reading]) -> Survey {
 
   Survey { readings }
 }
+
+pub fn Survey.smallest_radius(self) -> Distance { @radii().min() else panic("a survey has radii") }
+
+pub fn Survey.largest_radius(self) -> Distance { @radii().max() else panic("a survey has radii") }
+
+fn Survey.radii(self) -> List<Distance> { @readings.filter_map(reading => reading.radius()) }
 
 fn first_gap_outside(readings: [Reading], least: Degrees, most: Degrees) -> Gap? {
   claim if readings.size > 0 { (result is none) == is_spaced(readings, least, most) }

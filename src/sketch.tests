@@ -1,0 +1,32 @@
+import ./strength { assess }
+import ./trunks { every_step, survey_of }
+
+// The row that runs from west to east through the center.
+fn middle_of(text: Str) -> Text {
+  survey = survey_of(text)
+  picture = sketch(survey, assess(survey))
+  Text(picture.lines().first_where(line => line.has('o')) else panic("the balance point is drawn"))
+}
+
+test "a tube is a ring with no direction marked" {
+  expect middle_of(every_step(60, _ => "30 6")) == "  #####...............o...............#####"
+}
+
+test "a wall that's thinner than a cell still shows" {
+  expect middle_of(every_step(60, _ => "30 0.01")) == "  #...................o...................#"
+}
+
+test "a wound in the east moves the balance point west" {
+  expect middle_of(every_step(45, angle => if angle == 90 { "open" } else { "30 6" }))
+    == "  #####............o..+...................x"
+}
+
+test "the weakest direction is marked at both ends" {
+  row = middle_of(every_step(45, angle => if angle == 90 { "30 2" } else { "30 10" }))
+  expect row.starts_with("* #") and row.ends_with("# *")
+}
+
+test "a crack that's narrower than a cell is drawn open" {
+  expect middle_of(every_step(60, _ => "30 30") + "89.99 30 30\n90 open\n90.01 30 30")
+    == "  ####################o...................x"
+}
