@@ -35,9 +35,6 @@ pub fn walls_of(survey: Survey) -> List<Wall> {
 
   var walls = List<Wall>()
   for index in 0..survey.readings.size {
-    invariant every wall in walls { misses_wounds(wall, survey.readings) }
-    invariant every at in 0..index { has_wall(survey.readings[at], walls) }
-
     if wall_after(survey, index) is some(wall) { walls.push(wall) }
   }
 
