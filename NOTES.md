@@ -27,6 +27,7 @@
 
 - A thickness of 0 is an open wound, and an angle of 360 is the same as 0.
 - A line uses commas or spaces but not both, so that a decimal comma can't split a number in two.
+- A line, and so a comment, ends at any of Unicode's line breaks, including a lone carriage return.
 - Numbers are rounded to six places. A radius has to be from 0.000001 to 1,000,000.
 - Two readings less than 0.01° apart are refused as the same hole, even if they agree.
 - A trunk that's open at every angle is refused. One with any sound drilling gets a figure.

@@ -41,7 +41,7 @@ pub data BadLine { line: Int, mistake: Mistake }
 // Reads every line. One that isn't understood is never skipped, since it might be a wound.
 pub fn parse_all(text: Str) -> List<Reading> {
   var readings = List<Reading>()
-  for index, content in text.trim_prefix("\u{feff}").lines() {
+  for index, content in split_lines(text) {
     fields = split_fields(content)
     if fields.is_empty() or is_header(fields) { continue }
     line = index + 1
@@ -50,6 +50,17 @@ pub fn parse_all(text: Str) -> List<Reading> {
   }
 
   readings
+}
+
+// Some editors show these as line breaks. If one didn't end a comment, the comment would swallow
+// the reading that the arborist sees on the next line.
+const other_line_breaks = ["\r", "\u{b}", "\u{c}", "\u{85}", "\u{2028}", "\u{2029}"]
+
+// `lines` drops a byte-order mark.
+fn split_lines(text: Str) -> List<Text> {
+  var plain = text.replace("\r\n", "\n")
+  for line_break in other_line_breaks { plain = plain.replace(line_break, "\n") }
+  plain.lines().map(line => Text(line))
 }
 
 // A line uses commas or spaces but not both. Otherwise "90 30,5", which has a decimal comma and no

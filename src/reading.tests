@@ -11,6 +11,12 @@ test "a byte-order mark, a header, comments and blank lines hold no readings" {
   expect parse_all("\u{feff}Angle,Radius,Thickness\n# oak\n\n0,30,30\n") == [sound(4, 0, 30, 30)]
 }
 
+test "a comment ends at any line break, and doesn't swallow the wound after it" {
+  line_break = each("\n", "\r\n", "\r", "\u{b}", "\u{c}", "\u{85}", "\u{2028}", "\u{2029}")
+  expect parse_all("0 30 5 # by the scar{line_break}30 open\n")
+    == [sound(1, 0, 30, 5), Reading { line: 2, bearing: 30, finding: :wound(none) }]
+}
+
 test "a wound may have a radius" {
   expect parse_all(each("90 30 open", "90 30 OPEN", "90 30 0", "90 30 0.0000001"))
     == [Reading { line: 1, bearing: 90, finding: :wound(30) }]
