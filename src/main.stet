@@ -19,6 +19,13 @@ data Options {
 Options is cli.Cli { file as "FILE" }
 
 fn main() -> u8 {
+  // A report is only made of the readings that were found, after they've been accepted.
+  claim before Survey.of(unordered) {
+    last parse_all(_) returned readings and unordered == readings
+  }
+
+  claim before report(reported) { last Survey.of(_) returned accepted and reported == accepted }
+
   options = cli.read<Options>("trunk") catch e { return cli.report(e) }
   contents = io.reader_or_stdin(options.file.path()).read_all() catch e {
     return io.report(2, "trunk: {e}")

@@ -38,14 +38,54 @@ pub table Mistake | message: Str {
 
 pub data BadLine { line: Int, mistake: Mistake }
 
+// The fields of a line, in lowercase and without its comment. A blank line has none.
+spec fn fields_in(content: [u8]) -> List<List<u8>> {
+  written = content.lower_ascii().cut('#').0
+  if written.has(',') { written.parts(',').map(part => part.trim()) } else { written.word_list() }
+}
+
+// Whether a line is anything but a blank, a comment or the header.
+pub spec fn has_data(content: [u8]) -> Bool {
+  fields = fields_in(content)
+  fields.size > 0
+    and not (fields.size == 3
+      and fields[0] == "angle"
+      and fields[1] == "radius"
+      and fields[2] == "thickness")
+}
+
 // Reads every line. One that isn't understood is never skipped, since it might be a wound.
 pub fn parse_all(text: Str) -> List<Reading> {
+  spec lines = split_lines(text)
+
+  // Unless the file is refused, each line that has data gives its reading, and no other line does.
+  claim if succeeds {
+    every index, content in lines {
+      if has_data(content) {
+        parse_line(index + 1, content) returns reading and result.has(reading)
+      }
+    }
+  }
+
+  claim if succeeds {
+    every reading in result {
+      1 <= reading.line <= lines.size and has_data(lines[reading.line - 1])
+    }
+  }
+
+  // A refusal names a line that's at fault, and says what's wrong with it.
+  claim if fails bad {
+    1 <= bad.line <= lines.size
+      and has_data(lines[bad.line - 1])
+      and parse_line(bad.line, lines[bad.line - 1]) fails mistake
+      and mistake == bad.mistake
+  }
+
   var readings = List<Reading>()
   for index, content in split_lines(text) {
-    fields = split_fields(content)
-    if fields.is_empty() or is_header(fields) { continue }
+    if is_skipped(content) { continue }
     line = index + 1
-    reading = parse_fields(line, fields) catch mistake { fail BadLine { line, mistake } }
+    reading = parse_line(line, content) catch mistake { fail BadLine { line, mistake } }
     readings.push(reading)
   }
 
@@ -66,6 +106,9 @@ fn split_lines(text: Str) -> List<Text> {
 // A line uses commas or spaces but not both. Otherwise "90 30,5", which has a decimal comma and no
 // thickness, would pass for a whole drilling.
 fn split_fields(content: Str) -> List<Text> {
+  claim result.size == fields_in(content).size
+  claim every index, field in result { field == fields_in(content)[index] }
+
   (before_comment, _) = content.lower_ascii().cut('#')
   if before_comment.has(',') {
     before_comment.split(',').map(field => Text(field.trim()))
@@ -74,9 +117,49 @@ fn split_fields(content: Str) -> List<Text> {
   }
 }
 
-fn is_header(fields: [Text]) -> Bool { fields is ["angle", "radius", "thickness"] }
+fn is_skipped(content: Str) -> Bool {
+  claim result == not has_data(content)
 
-fn parse_fields(line: Int, fields: [Text]) -> Reading {
+  split_fields(content) is [] | ["angle", "radius", "thickness"]
+}
+
+// The limits are written out again here, so that a slip in a constant can't change the promise.
+spec fn is_possible(fields: [Text]) -> Bool {
+  2 <= fields.size <= 3
+    and parse_number<Degrees>(fields[0]) is some(angle)
+    and 0 <= angle <= 360
+    and (fields is [_, "open"] | [_, "", "open"]
+      or fields is [_, second, third]
+        and parse_number<Length>(second) is some(radius)
+        and 0 < radius <= 1_000_000
+        and (third == "open"
+          or parse_number<Length>(third) is some(thickness) and 0 <= thickness <= radius))
+}
+
+spec fn is_as_written(reading: Reading, fields: [Text]) -> Bool {
+  [first, .., last] = fields else return false
+  angle = parse_number<Degrees>(first)
+  radius = if fields is [_, second, _] and second != "" {
+    parse_number<Length>(second)
+  } else {
+    none
+  }
+
+  thickness = if last == "open" { some(Length(0)) } else { parse_number<Length>(last) }
+  (angle == reading.bearing or angle == 360 and reading.bearing == 0) and match reading.finding {
+    :sound(drilling) => radius == drilling.radius and thickness == drilling.thickness
+    :wound(given) => radius == given and thickness == 0
+  }
+}
+
+fn parse_line(line: Int, content: Str) -> Reading {
+  spec written = split_fields(content)
+
+  // Just the lines that describe something possible are accepted, and they're taken as written.
+  claim succeeds == is_possible(written)
+  claim if succeeds { result.line == line and is_as_written(result, written) }
+
+  fields = split_fields(content)
   [angle, ..] = fields else fail Mistake.wrong_fields
   finding: Finding = match fields {
     [_, "open"] | [_, "", "open"] => :wound(none)
