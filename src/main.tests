@@ -1,5 +1,6 @@
 // These tests run the real main on a simulated machine.
 import server/scenarios { CommandResult, run_command, start_command, write_file }
+import ./plain_reader { file_of, is_enough, rows_in }
 import ./trunks { every_step }
 
 const tube = "0 30 6\n60 30 6\n120 30 6\n180 30 6\n240 30 6\n300 30 6\n"
@@ -71,15 +72,30 @@ test "a reader that goes away ends the tool with 141" with scenarios {
   })
 }
 
-test "a damaged file gets a report or a refusal" (position: u16, new_byte: u8?) with scenarios {
+test "a damaged file is refused, or gets the report for all the readings that are left" (
+  position: u16,
+  new_byte: u8?,
+) with scenarios {
+  set_time_limit(120s)
   var input = copy "angle,radius,thickness\n30 open # scar\n90, 2.5, open\n{tube}".bytes
   index = Int(position) % input.size
   if new_byte is some(byte) { input[index] = byte } else { input.truncate(index) }
   with_tool(() => {
     write_file("damaged", input)
     result = run_command("damaged")
-    if result.exit_code == 0 {
-      expect result.stdout.starts_with("Strength lost") and result.stderr == ""
+    rows = rows_in(input) catch unreadable {
+      expect result.exit_code == 1 and result.stdout == ""
+      expect result.stderr.starts_with("trunk: refused: line {unreadable.line}: ")
+      return
+    }
+
+    if is_enough(rows) {
+      expect result.exit_code == 0 and result.stderr == ""
+      expect result.stdout.starts_with("Strength lost")
+      expect result.stdout.contains("\nReadings           {rows.size}, ")
+      expect result.stdout.contains("\nOpen wounds        none")
+        == rows.all(row => row.thickness > 0)
+      expect result == run_command("-", input: file_of(rows))
     } else {
       expect result.exit_code == 1 and result.stdout == ""
       expect result.stderr.starts_with("trunk: refused: ")

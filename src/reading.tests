@@ -1,3 +1,5 @@
+import ./plain_reader { Row, rows_in }
+
 fn sound(line: Int, bearing: Bearing, radius: Distance, thickness: Distance) -> Reading {
   Reading { line, bearing, finding: :sound(Drilling { radius, thickness }) }
 }
@@ -56,4 +58,37 @@ test "columns in another order aren't taken for the usual ones" {
 
 test "what's written reads back the same" (bearing: Bearing, a: Distance, b: Distance) {
   expect parse_all("{bearing} {max(a, b)} {min(a, b)}") == [sound(1, bearing, max(a, b), min(a, b))]
+}
+
+fn row_of(reading: Reading) -> Row {
+  Row {
+    line: reading.line,
+    angle: F64(reading.bearing),
+    radius: reading.radius().map(radius => F64(radius)),
+    thickness: if reading.finding is :sound(drilling) { F64(drilling.thickness) } else { 0 },
+  }
+}
+
+fn expect_plain_reading(file: [u8]) {
+  rows = rows_in(file) catch unreadable {
+    expect parse_all(file.utf8_lossy()) fails bad and bad.line == unreadable.line
+    return
+  }
+
+  expect parse_all(file.utf8_lossy()).map(row_of) == rows
+}
+
+test "a file with any one byte changed, added or lost is read as the plain reader reads it" {
+  set_time_limit(120s)
+  file =
+    "Angle,radius,thickness\r\n\n30 open # scar\n90, 2.5, open\n#\n120,,open\n350 30\t6.5\n".bytes
+  for index in 0..file.size {
+    (before, after) = (file[..index], file[index + 1..])
+    expect_plain_reading(before)
+    expect_plain_reading(before + after)
+    for byte in 0..=255 {
+      expect_plain_reading(before + [u8(byte)] + after)
+      expect_plain_reading(before + [u8(byte), file[index]] + after)
+    }
+  }
 }
