@@ -19,9 +19,17 @@ pub type Finding = sound(Drilling) | wound(radius: Distance?)
 
 pub data Reading { line: Int, bearing: Bearing, finding: Finding }
 
-pub fn Reading.is_wound(self) -> Bool { @finding is :wound(_) }
+// Other modules' claims are worded with these two, so a slip here would change them too.
+pub fn Reading.is_wound(self) -> Bool {
+  claim result == (@finding is not :sound(_))
+
+  @finding is :wound(_)
+}
 
 pub fn Reading.radius(self) -> Distance? {
+  claim if @finding is :sound(drilling) { result == drilling.radius }
+  claim if @finding is :wound(radius) { result == radius }
+
   match @finding {
     :sound(drilling) => drilling.radius
     :wound(radius) => radius

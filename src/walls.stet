@@ -26,15 +26,78 @@ spec fn has_wall(reading: Reading, walls: [Wall]) -> Bool {
   reading.is_wound() or walls.any(wall => starts_at(wall, reading))
 }
 
+// The angles of a reading's neighbors, which go below 0 or past 360 if they're across north.
+spec fn angle_before(readings: [Reading], index: Int) -> Degrees {
+  if index > 0 { readings[index - 1].bearing } else { readings[readings.size - 1].bearing - 360 }
+}
+
+spec fn angle_after(readings: [Reading], index: Int) -> Degrees {
+  if index + 1 < readings.size { readings[index + 1].bearing } else { readings[0].bearing + 360 }
+}
+
+// A wound's whole width is from halfway to one neighbor to halfway to the other. Angles are doubled
+// here, so that the halves are exact.
+pub spec fn is_clear_of_wounds(wall: Wall, readings: [Reading]) -> Bool {
+  every index, reading in readings {
+    start = angle_before(readings, index) + reading.bearing
+    end = reading.bearing + angle_after(readings, index)
+    if reading.is_wound() {
+      (wall.to * 2 <= start or end <= wall.from * 2)
+        and ((wall.to - 360) * 2 <= start or end <= (wall.from - 360) * 2)
+        and ((wall.to + 360) * 2 <= start or end <= (wall.from + 360) * 2)
+    }
+  }
+}
+
+// Whether this is all the wood between a reading and the next. A half may be rounded down.
+spec fn fills_gap(wall: Wall, readings: [Reading], index: Int) -> Bool {
+  start = readings[index].bearing
+  end = angle_after(readings, index)
+  next = readings[if index + 1 < readings.size { index + 1 } else { 0 }]
+  is_half = end - start - 0.000001 <= (wall.to - wall.from) * 2 <= end - start
+  thicknesses = (wall.from_thickness, wall.to_thickness)
+  match (readings[index].finding, next.finding) {
+    (:sound(first), :sound(second)) =>
+      wall.from == start and wall.to == end and thicknesses == (first.thickness, second.thickness)
+    (:sound(only), :wound(_)) =>
+      wall.from == start and is_half and thicknesses == (only.thickness, only.thickness)
+    (:wound(_), :sound(only)) =>
+      wall.to == end and is_half and thicknesses == (only.thickness, only.thickness)
+    (:wound(_), :wound(_)) => false
+  }
+}
+
+spec fn is_between_wounds(readings: [Reading], index: Int) -> Bool {
+  readings[index].is_wound()
+    and readings[if index + 1 < readings.size { index + 1 } else { 0 }].is_wound()
+}
+
 pub fn walls_of(survey: Survey) -> List<Wall> {
   // No wall crosses or even touches an angle where a wound was found.
   claim every wall in result { misses_wounds(wall, survey.readings) }
 
+  // Nor is there a wall anywhere else in a wound's width.
+  claim every wall in result { is_clear_of_wounds(wall, survey.readings) }
+
   // Each drilling has a wall that starts there, as thick as was measured.
   claim every reading in survey.readings { has_wall(reading, result) }
 
+  // All the rest of the way around has its wall.
+  claim every index in 0..survey.readings.size {
+    is_between_wounds(survey.readings, index)
+      or result.any(wall => fills_gap(wall, survey.readings, index))
+  }
+
+  // The walls go clockwise for one turn at most, so no wood is counted twice.
+  claim every wall in result { 0 <= wall.from < wall.to <= result[0].from + 360 }
+  claim every index in 1..result.size { result[index - 1].to <= result[index].from }
+
   var walls = List<Wall>()
   for index in 0..survey.readings.size {
+    invariant every wall in walls {
+      survey.readings[0].bearing <= wall.from < wall.to <= angle_after(survey.readings, index - 1)
+    }
+
     if wall_after(survey, index) is some(wall) { walls.push(wall) }
   }
 
@@ -43,7 +106,14 @@ pub fn walls_of(survey: Survey) -> List<Wall> {
 
 fn wall_after(survey: Survey, index: Int) -> Wall? {
   require 0 <= index < survey.readings.size
+  claim (result is none) == is_between_wounds(survey.readings, index)
+  claim if result is some(wall) { fills_gap(wall, survey.readings, index) }
+  claim if result is some(wall) {
+    survey.readings[index].bearing <= wall.from < wall.to <= angle_after(survey.readings, index)
+  }
+
   claim if result is some(wall) { misses_wounds(wall, survey.readings) }
+  claim if result is some(wall) { is_clear_of_wounds(wall, survey.readings) }
   claim survey.readings[index].is_wound()
     or (result is some(wall) and starts_at(wall, survey.readings[index]))
 
