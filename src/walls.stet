@@ -89,6 +89,7 @@ pub fn walls_of(survey: Survey) -> List<Wall> {
   }
 
   // The walls go clockwise for one turn at most, so no wood is counted twice.
+  claim result.size > 0 and result[0].from < 360
   claim every wall in result { 0 <= wall.from < wall.to <= result[0].from + 360 }
   claim every index in 1..result.size { result[index - 1].to <= result[index].from }
 
@@ -97,6 +98,12 @@ pub fn walls_of(survey: Survey) -> List<Wall> {
     invariant every wall in walls {
       survey.readings[0].bearing <= wall.from < wall.to <= angle_after(survey.readings, index - 1)
     }
+
+    invariant walls.is_empty() or walls[0].from < 360
+    invariant not walls.is_empty()
+      or index == 0
+      or index == survey.readings.size
+      or survey.readings[index].is_wound()
 
     if wall_after(survey, index) is some(wall) { walls.push(wall) }
   }
@@ -151,10 +158,30 @@ fn even_wall(from: Degrees, to: Degrees, thickness: Distance) -> Wall {
 // A stretch with no wood. As with a wall, its angles may go on past 360.
 pub data Opening { from: Degrees, to: Degrees }
 
+spec fn is_in_opening(bearing: Degrees, openings: [Opening]) -> Bool {
+  openings.any(
+    opening => opening.from < bearing < opening.to or opening.from < bearing + 360 < opening.to
+  )
+}
+
 pub fn openings_of(survey: Survey) -> List<Opening> {
+  // Every wound is in one of the openings that the report lists.
+  claim every reading in survey.readings {
+    if reading.is_wound() { is_in_opening(reading.bearing, result) }
+  }
+
   walls = walls_of(survey)
   var openings = List<Opening>()
   for index, wall in walls {
+    spec reached = if index < walls.size { walls[index].from } else { walls[0].from + 360 }
+
+    invariant every reading in survey.readings {
+      if reading.is_wound()
+          and (walls[0].from <= reading.bearing < reached or reading.bearing + 360 < reached) {
+        is_in_opening(reading.bearing, openings)
+      }
+    }
+
     to = if walls.get(index + 1) is some(next) { next.from } else { walls[0].from + full_turn }
     if wall.to < to { openings.push(Opening { from: wall.to, to }) }
   }
