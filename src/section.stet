@@ -2,7 +2,7 @@
 // the drill was aimed at, and angles are in degrees clockwise from north.
 import ./outline { Outline, blend }
 import ./survey { Survey, gap_after }
-import ./walls { walls_of }
+import ./walls { Wall, walls_of }
 
 // The farthest wood can lie between two rays. On a circle that's an error of 2 parts in a million.
 const max_slice_degrees = 0.25
@@ -18,6 +18,9 @@ const samples: [(F64, F64)] = [
 pub data Point { east: F64, north: F64 }
 
 pub fn Point.at(angle: F64, distance: F64) -> Point {
+  // A negative distance would put the point across the center, where there may be a wound.
+  require distance >= 0
+
   Point { east: distance * angle.to_radians().sin(), north: distance * angle.to_radians().cos() }
 }
 
@@ -35,14 +38,40 @@ data Bit { at: Point, area: F64 }
 // Sums of each bit's area times the products of its offsets from the balance point.
 data Moments { east_east: F64 = 0, east_north: F64 = 0, north_north: F64 = 0 }
 
+// Its figures come from its bits and nothing else, and its moments are about its own balance point.
 pub type Section {
   pub readonly area: F64,
   pub readonly balance: Point,
   pub readonly rays: List<Ray>,
   moments: Moments,
+  bits: ProofOnly<List<Bit>>,
+}
+  claim identical(@area, area_of(@bits))
+  claim identical(@balance, balance_of(@bits))
+  claim identical(@moments, moments_about(@balance, @bits))
+
+// Whether a point's angle is in this range, to within a billionth of a degree for rounding.
+spec fn is_between(point: Point, from: F64, to: F64) -> Bool {
+  any angle: F64 {
+    from - 1e-9 <= angle <= to + 1e-9 and any distance: F64 {
+      distance >= 0 and identical(point, Point.at(angle, distance))
+    }
+  }
+}
+
+spec fn is_in_a_wall(point: Point, walls: [Wall]) -> Bool {
+  walls.any(wall => is_between(point, F64(wall.from), F64(wall.to)))
 }
 
 pub fn Section.of_sound_wood(survey: Survey) -> Section {
+  spec walls = walls_of(survey)
+
+  // All the wood that's added up, and all that can be the farthest, lies in the walls.
+  claim every bit in result.bits { is_in_a_wall(bit.at, walls) }
+  claim every ray in result.rays {
+    is_in_a_wall(ray.outer, walls) and is_in_a_wall(ray.inner, walls)
+  }
+
   var wood = Wood { outline: Outline.of(survey) }
   for wall in walls_of(survey) {
     // Beside a wound the outline can narrow while the wall doesn't, so the wood ends at the center.
@@ -88,12 +117,19 @@ type Wood { outline: Outline, bits: List<Bit> = [], rays: List<Ray> = [] }
 // Adds the wood between two angles. `thickness` is given the share of the way from one to the
 // other, and the radius there.
 fn Wood.add(edit self, from: F64, to: F64, thickness: fn(F64, F64) -> F64) {
-  require from < to
+  require 0 <= from < to <= 720
 
-  slices = ((to - from) / max_slice_degrees).ceil().to_int() else panic("a gap is at most 60°")
+  // All that's new lies between the two angles.
+  claim adds_bits_between(old @bits, @bits, from, to)
+  claim adds_rays_between(old @rays, @rays, from, to)
+
+  slices =
+    ((to - from) / max_slice_degrees).ceil().to_int(1, 1000) else panic("a gap is at most 60°")
   for index in 0..=slices {
+    invariant adds_rays_between(old @rays, @rays, from, to)
+
     share = F64(index) / F64(slices)
-    angle = blend(from, to, share)
+    angle = angle_between(from, to, share)
     radius = @outline.radius_at(angle)
     inner_radius = radius - thickness(share, radius)
     @rays.push(Ray { outer: Point.at(angle, radius), inner: Point.at(angle, inner_radius) })
@@ -101,12 +137,19 @@ fn Wood.add(edit self, from: F64, to: F64, thickness: fn(F64, F64) -> F64) {
 
   slice_radians = (to - from).to_radians() / F64(slices)
   for index in 0..slices {
+    invariant adds_bits_between(old @bits, @bits, from, to)
+
     for (around, around_weight) in samples {
+      invariant adds_bits_between(old @bits, @bits, from, to)
+
+      prove 0 <= around <= 0.9
       share = (F64(index) + around) / F64(slices)
-      angle = blend(from, to, share)
+      angle = angle_between(from, to, share)
       radius = @outline.radius_at(angle)
       depth = thickness(share, radius)
       for (inward, inward_weight) in samples {
+        invariant adds_bits_between(old @bits, @bits, from, to)
+
         distance = radius - depth * inward
         area = distance * slice_radians * around_weight * depth * inward_weight
         @bits.push(Bit { at: Point.at(angle, distance), area })
@@ -115,20 +158,58 @@ fn Wood.add(edit self, from: F64, to: F64, thickness: fn(F64, F64) -> F64) {
   }
 }
 
-fn Wood.into_section(take self) -> Section {
-  area = @bits.sum(bit => bit.area)
-  balance = Point {
-    east: @bits.sum(bit => bit.area * bit.at.east) / area,
-    north: @bits.sum(bit => bit.area * bit.at.north) / area,
-  }
+spec fn adds_bits_between(before: [Bit], after: [Bit], from: F64, to: F64) -> Bool {
+  every index, bit in after {
+    if index < before.size { identical(bit, before[index]) } else { is_between(bit.at, from, to) }
+  } and before.size <= after.size
+}
 
+spec fn adds_rays_between(before: [Ray], after: [Ray], from: F64, to: F64) -> Bool {
+  every index, ray in after {
+    if index < before.size {
+      identical(ray, before[index])
+    } else {
+      is_between(ray.outer, from, to) and is_between(ray.inner, from, to)
+    }
+  } and before.size <= after.size
+}
+
+fn angle_between(from: F64, to: F64, share: F64) -> F64 {
+  proved require 0 <= from < to <= 720, 0 <= share <= 1 + 1e-14
+  claim from - 1e-9 <= result <= to + 1e-9
+
+  blend(from, to, share)
+}
+
+fn Wood.into_section(take self) -> Section {
+  balance = balance_of(@bits)
+  Section {
+    area: area_of(@bits),
+    balance,
+    moments: moments_about(balance, @bits),
+    bits: proof_only(@bits),
+    rays: @rays,
+  }
+}
+
+fn area_of(bits: [Bit]) -> F64 { bits.sum(bit => bit.area) }
+
+fn balance_of(bits: [Bit]) -> Point {
+  area = area_of(bits)
+  Point {
+    east: bits.sum(bit => bit.area * bit.at.east) / area,
+    north: bits.sum(bit => bit.area * bit.at.north) / area,
+  }
+}
+
+fn moments_about(balance: Point, bits: [Bit]) -> Moments {
   var moments = Moments {}
-  for bit in @bits {
+  for bit in bits {
     offset = bit.at.minus(balance)
     moments.east_east += bit.area * offset.east * offset.east
     moments.east_north += bit.area * offset.east * offset.north
     moments.north_north += bit.area * offset.north * offset.north
   }
 
-  Section { area, balance, rays: @rays, moments }
+  moments
 }
