@@ -93,9 +93,12 @@ pub fn Section.if_solid(survey: Survey) -> Section {
   wood.into_section()
 }
 
+// A modulus that wasn't a number would be passed over in the search for the weakest direction.
+pub type Modulus = F64 where 0 < it <= F64.max_value()
+
 // The section modulus for bending toward this angle or away from it. The bending axis is at right
 // angles to that, through the balance point.
-pub fn Section.modulus(self, toward: F64) -> F64 {
+pub fn Section.modulus(self, toward: F64) -> Modulus {
   way = Point.at(toward, 1)
   second_moment = @moments.east_east * way.east * way.east
     + 2 * @moments.east_north * way.east * way.north

@@ -1,5 +1,5 @@
 // Bends the trunk every way, and finds where it's weakest.
-import ./section { Section }
+import ./section { Modulus, Section }
 import ./survey { Survey }
 
 pub const steps_per_degree = 10
@@ -8,7 +8,7 @@ pub const steps_per_degree = 10
 const even_share = 0.0005
 
 // Bending toward an angle and away from it have the same modulus, so `toward` is under 180.
-pub data Bending { toward: F64, modulus: F64, solid_modulus: F64 }
+pub data Bending { toward: F64, modulus: Modulus, solid_modulus: Modulus }
 
 pub fn Bending.percent_lost(self) -> F64 { 100 * (1 - @modulus / @solid_modulus) }
 
@@ -18,6 +18,14 @@ pub fn assess(survey: Survey) -> Assessment {
   // Every tenth of a degree is tried, wherever the drillings were.
   claim result.bendings.size == 1800
   claim every step, bending in result.bendings { identical(bending.toward, F64(step) / 10) }
+
+  // Each has the modulus of this survey's sound wood, and of its solid outline, at that very angle.
+  claim identical(result.wood, Section.of_sound_wood(survey))
+  claim identical(result.solid, Section.if_solid(survey))
+  claim every bending in result.bendings {
+    bending.modulus == result.wood.modulus(bending.toward)
+      and bending.solid_modulus == result.solid.modulus(bending.toward)
+  }
 
   wood = Section.of_sound_wood(survey)
   solid = Section.if_solid(survey)
@@ -36,7 +44,7 @@ pub fn assess(survey: Survey) -> Assessment {
 
 pub fn Assessment.weakest(self) -> Bending {
   claim @bendings.any(bending => identical(bending, result))
-  claim every bending in @bendings { not bending.modulus < result.modulus }
+  claim every bending in @bendings { result.modulus <= bending.modulus }
 
   var weakest = @bendings[0]
   for bending in @bendings {

@@ -56,3 +56,7 @@ test "a trunk with a waist is weakest on a slant" {
   expect (assessment.weakest().modulus / 11_088.6).is_near(1, 0.001)
   expect assessment.greatest_loss().toward == 90
 }
+
+test "a modulus is a positive number" {
+  expect Modulus.of(each(F64.nan(), F64.infinity(), 0.0, -1.0)) is none
+}
