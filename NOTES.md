@@ -33,6 +33,8 @@
 - A trunk that's open at every angle is refused. One with any sound drilling gets a figure.
 - Only the first problem in a file is reported.
 - Beside a wound, a wall keeps its drilled thickness, but never reaches past the center.
+- Directions are tried a tenth of a degree apart. If only a sliver of wood is left, one in between
+  can have a far lower modulus, but the loss is 100.0% either way.
 - If two directions are equally weak, as mirror images are, the report names just one of them.
 - The loss can be below zero, as when a wound takes away a ridge that was the farthest wood. It's
   shown as it is, with a caution.

@@ -1,8 +1,10 @@
 // Rules that hold for any trunk, tried on generated ones.
 import ./model { Mark, Model }
+import ./plain_reader { file_of, rows_in }
+import ./polygon_model { Shape }
 import ./report { report }
 import ./strength { Assessment, assess }
-import ./trunks { survey_of }
+import ./trunks { Trunk, every_step, survey_of }
 
 type Shift = Int where 0 <= it <= 15
 type Radius = Int where 25 <= it <= 50
@@ -44,6 +46,47 @@ test "the figures agree with the model, which finds no weaker direction" (
   lost = 100 * (1 - wood.modulus(weakest.toward) / solid.modulus(weakest.toward))
   expect (lost - weakest.percent_lost()).abs() < 1
   for toward in 0..180 by 10 { expect wood.modulus(F64(toward)) > weakest.modulus * 0.99 }
+}
+
+test "thin shells, close readings and bare wounds agree with the polygon model" (trunk: Trunk) {
+  set_time_limit(120s)
+  rows = trunk.rows()
+  assessment = assess(survey_of(file_of(rows)))
+  (wood, solid) = (Shape.of_wood(rows), Shape.if_solid(rows))
+  (east, north) = wood.balance()
+  expect (assessment.wood.area / wood.area).is_near(1, 0.0001)
+  expect (assessment.solid.area / solid.area).is_near(1, 0.0001)
+  expect (assessment.wood.balance.east - east).hypot(assessment.wood.balance.north - north) < 0.001
+
+  weakest = assessment.weakest()
+  for bending in [weakest] + List.filled_by(18, index => assessment.bendings[index * 101]) {
+    expect wood.agrees_with(bending.modulus, bending.toward)
+    expect solid.agrees_with(bending.solid_modulus, bending.toward)
+  }
+
+  // Directions are a tenth of a degree apart. One in between can be weaker, most of all on a scrap
+  // of wood, but not by enough to move the loss by a hundredth of a point.
+  least = wood.modulus(weakest.toward)
+  for degrees in 0..180 {
+    expect wood.modulus(F64(degrees)) > least * 0.9999
+    expect wood.modulus(F64(degrees) + 0.05) > least - 0.0001 * weakest.solid_modulus
+  }
+}
+
+test "the inputs that were hardest for the two to agree on" {
+  // A speck of wood far from the center, and a radius that more than doubles within a degree.
+  speck = "0 15 0.0075\n0.01 15 open\n359.99 15 open\n"
+  cliff = "0 36 3.6\n41 15 open\n359.3 15 open\n"
+  text = each(speck, cliff) + every_step(60, _ => "15 open").trim_prefix("0 15 open\n")
+  wood = Shape.of_wood(rows_in(text))
+  expect assess(survey_of(text)).bendings
+    .all(bending => wood.agrees_with(bending.modulus, bending.toward))
+}
+
+test "a scrap of wood that's weakest between two steps has lost everything either way" {
+  site = trunks.Site { step: each(trunks.Step.narrow, :closest), radius: 15, wood: :wound }
+  rows = Trunk { sites: [site], start: each(0, 15, 50), shell: :thin }.rows()
+  expect report(survey_of(file_of(rows))).starts_with("Strength lost      100.0% ")
 }
 
 test "turning the trunk, changing the unit and reordering the lines change nothing" (

@@ -1,4 +1,5 @@
 // Trunks for the other tests to use.
+import ./plain_reader { Row }
 import ./reading { parse_all }
 import ./survey { Survey }
 
@@ -9,4 +10,65 @@ pub fn every_step(step: Int, finding: fn(Int) -> Text) -> Text {
   var text = ""
   for index in 0..360 / step { text.add("{index * step} {finding(index * step)}\n") }
   text
+}
+
+// A trunk to generate. Its sites are repeated until they reach all the way around.
+pub data Trunk { sites: Sites, start: Thousandths, shell: Shell }
+
+pub type Thousandths = Int where 0 <= it < 360_000
+pub type Sites = List<Site> where 1 <= it.size <= 12
+pub data Site { step: Step, radius: Radius, wood: Wood }
+pub type Radius = Int where 15 <= it <= 60
+
+// The angle to the next reading, in thousandths of a degree.
+pub table Step | thousandths: Int {
+  widest       | 60_000
+  wide         | 41_137
+  medium       | 22_500
+  narrow       | 7_303
+  close        | 371
+  closest      | 10
+}
+
+// The thickness, as a share of the radius.
+pub table Wood | share: F64 {
+  thin         | 0.1
+  half         | 0.5
+  whole        | 1
+  wound        | 0
+  bare_wound   | 0
+}
+
+// Scales every thickness, so that the whole trunk is a thin shell.
+pub table Shell | scale: F64 {
+  thick         | 1
+  thin          | 0.1
+  paper         | 0.005
+}
+
+// Readings that are always accepted: the first is sound, and a wound keeps a radius that's needed.
+pub fn Trunk.rows(self) -> List<Row> {
+  var rows = List<Row>(), at = 0, last_radius_at = 0
+  while at <= 359_990 {
+    site = @sites[rows.size % @sites.size]
+    step = if rows.size < @sites.size {
+      site.step.thousandths
+    } else {
+      max(site.step.thousandths, 22_500)
+    }
+
+    share = if at == 0 { max(site.wood.share, 0.1) } else { site.wood.share }
+    is_bare = at > 0 and site.wood == :bare_wound and at + step - last_radius_at <= 120_000
+    rows.push(Row {
+      line: rows.size + 1,
+      angle: F64((@start + at) % 360_000) / 1000,
+      radius: if is_bare { none } else { F64(site.radius) },
+      thickness: (F64(site.radius) * share * @shell.scale).round_to(6),
+    })
+
+    if not is_bare { last_radius_at = at }
+    at += step
+  }
+
+  rows
 }
