@@ -1,10 +1,10 @@
 // Rules that hold for any trunk, tried on generated ones.
 import ./model { Mark, Model }
-import ./plain_reader { file_of, rows_in }
+import ./plain_reader { Row, file_of, rows_in }
 import ./polygon_model { Shape }
 import ./report { report }
 import ./strength { Assessment, assess }
-import ./trunks { Trunk, every_step, survey_of }
+import ./trunks { Thousandths, Trunk, every_step, survey_of }
 
 type Shift = Int where 0 <= it <= 15
 type Radius = Int where 25 <= it <= 50
@@ -123,4 +123,22 @@ test "the most extreme sizes and the narrowest walls get a report" (
   expect assess(survey).bendings
     .all(bending => bending.modulus > 0 and bending.percent_lost().is_finite())
   expect report(survey).starts_with("Strength lost")
+}
+
+test "the reported loss is the same after any turn, in another unit and order" (
+  trunk: Trunk,
+  start: Thousandths,
+) {
+  set_time_limit(120s)
+  changed = Trunk { ..trunk, start }.rows().reversed().map(row => Row {
+    ..row,
+    radius: row.radius.map(radius => radius * 25.4),
+    thickness: row.thickness * 25.4,
+  })
+
+  before = assess(survey_of(file_of(trunk.rows()))).weakest()
+  after = assess(survey_of(file_of(changed))).weakest()
+
+  // That's one in the last digit that's shown.
+  expect after.percent_lost().is_near(before.percent_lost(), 0.1)
 }

@@ -7,6 +7,12 @@ pub const steps_per_degree = 10
 // If the strongest direction is within this share of the weakest, neither stands out.
 const even_share = 0.0005
 
+// Directions that are equally weak can come out this far apart, since the angles are in steps.
+const tie_ratio = 1.00001
+
+// Losses within this many points of each other count as the same.
+const same_loss = 0.01
+
 // Bending toward an angle and away from it have the same modulus, so `toward` is under 180.
 pub data Bending { toward: F64, modulus: Modulus, solid_modulus: Modulus }
 
@@ -42,16 +48,62 @@ pub fn assess(survey: Survey) -> Assessment {
   Assessment { wood, solid, bendings }
 }
 
+// Two directions can be equally weak and yet have lost different shares, if the outline differs
+// inside a wound. Taking the greater loss keeps the figure from depending on where the angles
+// start.
 pub fn Assessment.weakest(self) -> Bending {
+  spec lowest = @lowest()
   claim @bendings.any(bending => identical(bending, result))
-  claim every bending in @bendings { result.modulus <= bending.modulus }
 
-  var weakest = @bendings[0]
-  for bending in @bendings {
-    if bending.modulus < weakest.modulus { weakest = bending }
+  // It has the lowest modulus, unless it ties with that and has lost more.
+  claim identical(result, lowest)
+    or is_tie(result, lowest) and result.percent_lost() > lowest.percent_lost() + 0.01
+
+  // No other dip in the modulus that ties with the lowest has lost more.
+  claim every step, bending in @bendings {
+    if is_tie(bending, lowest)
+        and @is_other_dip(step, lowest)
+        and bending.percent_lost() > lowest.percent_lost() + 0.01 {
+      bending.percent_lost() <= result.percent_lost()
+    }
+  }
+
+  first = @lowest()
+  var weakest = first
+  for step, bending in @bendings {
+    if bending.modulus > first.modulus * tie_ratio or not @is_other_dip(step, first) { continue }
+    lost = bending.percent_lost()
+    if lost > first.percent_lost() + same_loss and lost > weakest.percent_lost() {
+      weakest = bending
+    }
   }
 
   weakest
+}
+
+// The steps beside a dip are nearly as low, and the slices leave ripples close to the lowest. Those
+// aren't other directions that tie with it.
+fn Assessment.is_other_dip(self, step: Int, lowest: Bending) -> Bool {
+  bending = @bendings[step]
+  0.5 < (bending.toward - lowest.toward).abs() < 179.5
+    and bending.modulus <= @bendings[(step - 1).floor_mod(@bendings.size)].modulus
+    and bending.modulus <= @bendings[(step + 1).floor_mod(@bendings.size)].modulus
+}
+
+spec fn is_tie(bending: Bending, lowest: Bending) -> Bool {
+  bending.modulus <= lowest.modulus * 1.00001
+}
+
+fn Assessment.lowest(self) -> Bending {
+  claim @bendings.any(bending => identical(bending, result))
+  claim every bending in @bendings { result.modulus <= bending.modulus }
+
+  var lowest = @bendings[0]
+  for bending in @bendings {
+    if bending.modulus < lowest.modulus { lowest = bending }
+  }
+
+  lowest
 }
 
 // On a trunk that isn't round, this can differ from the weakest direction.
@@ -60,6 +112,6 @@ pub fn Assessment.greatest_loss(self) -> Bending {
 }
 
 pub fn Assessment.is_even(self) -> Bool {
-  limit = @weakest().modulus * (1 + even_share)
+  limit = @lowest().modulus * (1 + even_share)
   @bendings.all(bending => bending.modulus <= limit)
 }

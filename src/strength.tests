@@ -1,3 +1,5 @@
+import ./plain_reader { rows_in }
+import ./polygon_model { Shape }
 import ./section { Point }
 import ./trunks { every_step, survey_of }
 
@@ -59,4 +61,36 @@ test "a trunk with a waist is weakest on a slant" {
 
 test "a modulus is a positive number" {
   expect Modulus.of(each(F64.nan(), F64.infinity(), 0.0, -1.0)) is none
+}
+
+// Four equal posts, so every direction through a post ties. One wound is sunken, so they've lost
+// different shares. The most is lost at a post's edge, 155° from the turn.
+fn posts(turn: F64) -> Text {
+  var text = ""
+  for post in 0..4 {
+    middle = if post == 0 { "15 open" } else { "30 open" }
+    for (angle, finding) in [
+      (0, "30 6"),
+      (20, "30 6"),
+      (30, "30 open"),
+      (45, middle),
+      (60, "30 open"),
+      (70, "30 6"),
+    ] {
+      text.add("{(F64(post * 90 + angle) + turn).floor_mod(360)} {finding}\n")
+    }
+  }
+
+  text
+}
+
+test "of equally weak directions it's the one that has lost most, wherever the angles start" {
+  set_time_limit(120s)
+  turn = each(0.0, 10.0, 45.0, 90.0, 100.0, 133.33, 271.05)
+  weakest = assessment_of(posts(turn)).weakest()
+  rows = rows_in(posts(0))
+  modulus = Shape.of_wood(rows).modulus(155)
+  expect (weakest.modulus / modulus).is_near(1, 0.0001)
+  expect weakest.percent_lost()
+    .is_near(100 * (1 - modulus / Shape.if_solid(rows).modulus(155)), 0.02)
 }
