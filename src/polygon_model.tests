@@ -114,6 +114,6 @@ fn Shape.farthest(self, toward: F64) -> F64 {
 
 // The program looks for the farthest wood every quarter of a degree, so it can miss a bulge where
 // the outline is steep. That can only raise its modulus. Otherwise they have to agree to 0.01%.
-pub fn Shape.agrees_with(self, modulus: F64, toward: F64) -> Bool {
-  0.9999 < modulus / @modulus(toward) < 1.0001 + @bulge / @farthest(toward)
+pub fn Shape.agrees_with(self, modulus: F64, toward: F64, rounding: F64 = 0) -> Bool {
+  0.9999 - rounding < modulus / @modulus(toward) < 1.0001 + rounding + @bulge / @farthest(toward)
 }

@@ -1,4 +1,6 @@
-import ./trunks { every_step, survey_of }
+import ./plain_reader { file_of }
+import ./polygon_model { Shape }
+import ./trunks { Trunk, every_step, survey_of }
 
 fn lines_of(text: Str) -> List<Text> { report(survey_of(text)).lines().map(line => Text(line)) }
 
@@ -51,4 +53,103 @@ test "a loss below zero comes with a caution" {
 test "rounding shows no -0.0% and no 360.0°" {
   expect percent(-0.01) == "0.0%"
   expect bearing(each(359.97, -0.01, 360.0)) == "0.0°"
+}
+
+test "the axis is at right angles to the weakest direction, in every quarter" {
+  (thin_side, ways, axis) = each(
+    (30, "30.0° or 210.0°", "120.0° or 300.0°"),
+    (90, "90.0° or 270.0°", "0.0° or 180.0°"),
+    (120, "120.0° or 300.0°", "30.0° or 210.0°"),
+    (240, "60.0° or 240.0°", "150.0° or 330.0°"),
+    (330, "150.0° or 330.0°", "60.0° or 240.0°"),
+  )
+
+  lines = lines_of(every_step(30, angle => if angle == thin_side { "30 2" } else { "30 15" }))
+  expect lines[1] == "Weakest direction  bending toward {ways}"
+  expect lines[2] == "Bending axis       {axis}, through the balance point"
+}
+
+test "each wound is listed with its own width" {
+  lines =
+    lines_of(every_step(30, angle => if angle is 60 | 180 | 210 { "30 open" } else { "30 6" }))
+  expect lines.has("Open wounds        45.0° to 75.0°, 165.0° to 225.0°")
+}
+
+fn numbers_in(line: Str) -> List<F64> {
+  line.words().filter_map(word => word.trim_chars(ascii_set(",%")).trim_suffix("°").to_float())
+}
+
+// Gives none if the report has no such line.
+fn numbers_after(label: Str, lines: [Text]) -> List<F64>? {
+  numbers_in(try lines.first_where(line => line.starts_with(label)))
+}
+
+fn is_same_angle(a: F64, b: F64) -> Bool { (a - b + 180).floor_mod(360).is_near(180, 0.051) }
+
+// The models of a trunk's wood and of its outline.
+data Models { wood: Shape, solid: Shape }
+
+fn Models.lost(self, toward: F64) -> F64 {
+  100 * (1 - @wood.modulus(toward) / @solid.modulus(toward))
+}
+
+// A modulus is printed to four digits, and a loss to a tenth of a point.
+fn Models.expect_figures(self, toward: F64, modulus: F64, solid_modulus: F64, lost: F64) {
+  expect @wood.agrees_with(modulus, toward, rounding: 0.0005)
+  expect @solid.agrees_with(solid_modulus, toward, rounding: 0.0005)
+  expect lost.is_near(@lost(toward), 0.06)
+}
+
+test "the printed figures are the polygon model's, at the printed angles" (trunk: Trunk) {
+  set_time_limit(120s)
+  rows = trunk.rows()
+  models = Models { wood: Shape.of_wood(rows), solid: Shape.if_solid(rows) }
+  lines = lines_of(file_of(rows))
+
+  some([lost]) = numbers_after("Strength lost", lines) else panic("there's a loss")
+  some([modulus, solid_modulus]) =
+    numbers_after("Section modulus", lines) else panic("there are moduli")
+  if numbers_after("Weakest direction", lines) is some([toward, away]) {
+    models.expect_figures(toward, modulus, solid_modulus, lost)
+    expect is_same_angle(away, toward + 180)
+    some([axis, other_end]) = numbers_after("Bending axis", lines) else panic("there's an axis")
+    expect (axis - toward).abs().is_near(90, 0.001) and is_same_angle(other_end, axis + 180)
+  } else {
+    for toward in 0..180 by 5 {
+      expect (models.wood.modulus(F64(toward)) / modulus).is_near(1, 0.0011)
+    }
+  }
+
+  var greatest = lost
+  if numbers_after("Greatest loss", lines) is some([most, toward, away]) {
+    expect most > lost
+      and most.is_near(models.lost(toward), 0.06)
+      and is_same_angle(away, toward + 180)
+    greatest = most
+  }
+
+  for toward in 0..180 by 5 { expect models.lost(F64(toward)) < greatest + 0.06 }
+
+  top = lines.find_where(line => line.starts_with("Bending toward")) else panic("there's a table")
+  for index in 0..12 {
+    [toward, away, row_modulus, row_solid, row_lost] =
+      numbers_in(lines[top + 1 + index]) else panic("a row has five numbers")
+    expect toward == F64(index * 15) and away == toward + 180
+    models.expect_figures(toward, row_modulus, row_solid, row_lost)
+  }
+
+  expect lines[top + 13] == ""
+
+  some([share]) = numbers_after("Sound wood", lines) else panic("there's an area")
+  expect share.is_near(100 * models.wood.area / models.solid.area, 0.06)
+  (east, north) = models.wood.balance()
+  if numbers_after("Balance point", lines) is some([distance, toward]) {
+    // The angle is printed to a tenth of a degree.
+    miss = (distance * toward.to_radians().sin() - east).hypot(
+      distance * toward.to_radians().cos() - north
+    )
+    expect miss < 0.001 + distance * 0.0011
+  } else {
+    expect east.hypot(north) < 0.007
+  }
 }

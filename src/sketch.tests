@@ -30,3 +30,12 @@ test "a crack that's narrower than a cell is drawn open" {
   expect middle_of(every_step(60, _ => "30 30") + "89.99 30 30\n90 open\n90.01 30 30")
     == "  ####################o...................x"
 }
+
+test "north is up, and the marks are on the weakest direction's own slant" {
+  survey =
+    survey_of(every_step(45, angle => if angle == 45 { "30 2" } else { "30 10" }) + "0.01 open")
+  rows = sketch(survey, assess(survey)).lines().map(line => Text(line))
+  marks = rows.filter_map(row => row.find('*'))
+  expect rows[0].has('x')
+  expect marks[0] > middle_column and marks[1] < middle_column
+}
