@@ -102,3 +102,39 @@ test "a damaged file is refused, or gets the report for all the readings that ar
     }
   })
 }
+
+const readme: [u8] = embed "../README.md"
+const oak: [u8] = embed "../examples/oak.txt"
+
+// The indented block of README.md that starts with these words, without its indentation.
+fn readme_block(start: Str) -> Text {
+  lines = readme.utf8_lossy().lines().map(line => Text(line))
+  top = lines.find_where(line => line.starts_with("    {start}")) else panic("README.md has it")
+  var block = ""
+  for line in lines[top..] {
+    if not line.is_empty() and not line.starts_with("    ") { break }
+    block.add("{line.trim_prefix("    ")}\n")
+  }
+
+  block
+}
+
+test "the report on the oak begins as README.md shows" with scenarios {
+  with_tool(() => {
+    expect readme_block("tmp/main") == "tmp/main examples/oak.txt\n\n"
+    write_file("oak.txt", oak)
+    result = run_command("oak.txt")
+    expect result.exit_code == 0 and result.stderr == ""
+    expect result.stdout.cut_text("Bending toward").0 == readme_block("Strength lost")
+  })
+}
+
+test "the sample file in README.md gets a report, with its wound" with scenarios {
+  with_tool(() => {
+    result = run_command("-", input: readme_block("angle  radius"))
+    expect result.exit_code == 0 and result.stderr == ""
+    expect result.stdout.contains(
+      "\nReadings           6, with a radius of 39 to 44\nOpen wounds        90.0° to 150.0°\n"
+    )
+  })
+}
