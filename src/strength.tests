@@ -94,3 +94,12 @@ test "of equally weak directions it's the one that has lost most, wherever the a
   expect weakest.percent_lost()
     .is_near(100 * (1 - modulus / Shape.if_solid(rows).modulus(155)), 0.02)
 }
+
+test "no direction stands out if all are within 0.05%, and one does just past that" {
+  (thickness, least, most, is_even) =
+    each(("5.99", 0.0003, 0.0005, true), ("5.98", 0.0005, 0.001, false))
+  text = every_step(60, angle => if angle == 0 { "30 {thickness}" } else { "30 6" })
+  wood = Shape.of_wood(rows_in(text))
+  expect least < wood.modulus(90) / wood.modulus(0) - 1 < most
+  expect assessment_of(text).is_even() == is_even
+}
