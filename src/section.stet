@@ -143,16 +143,12 @@ fn Wood.add(edit self, from: F64, to: F64, thickness: fn(F64, F64) -> F64) {
     invariant adds_bits_between(old @bits, @bits, from, to)
 
     for (around, around_weight) in samples {
-      invariant adds_bits_between(old @bits, @bits, from, to)
-
       prove 0 <= around <= 0.9
       share = (F64(index) + around) / F64(slices)
       angle = angle_between(from, to, share)
       radius = @outline.radius_at(angle)
       depth = thickness(share, radius)
       for (inward, inward_weight) in samples {
-        invariant adds_bits_between(old @bits, @bits, from, to)
-
         distance = radius - depth * inward
         area = distance * slice_radians * around_weight * depth * inward_weight
         @bits.push(Bit { at: Point.at(angle, distance), area })

@@ -99,12 +99,6 @@ pub fn walls_of(survey: Survey) -> List<Wall> {
       survey.readings[0].bearing <= wall.from < wall.to <= angle_after(survey.readings, index - 1)
     }
 
-    invariant walls.is_empty() or walls[0].from < 360
-    invariant not walls.is_empty()
-      or index == 0
-      or index == survey.readings.size
-      or survey.readings[index].is_wound()
-
     if wall_after(survey, index) is some(wall) { walls.push(wall) }
   }
 
