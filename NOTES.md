@@ -5,7 +5,8 @@
 - **Which direction is "weakest"?** On a trunk that isn't round, the direction with the lowest
   section modulus needn't be the one that has lost the greatest share. The spec defines strength as
   the modulus, so the lowest modulus is the weakest, and it's compared with the solid outline bent
-  the same way. If another direction has lost a greater share, the report gives that too.
+  the same way. If another direction has lost a greater share, the report gives that too. Among
+  directions that are equally weak, the greatest loss is taken, as the safer figure.
 - **How wide is a wound?** The file only says that it's there at an angle. It's taken to reach
   halfway to the sound drilling on each side. The real edge could be nearer or farther.
 - **Does a wound have a radius?** The spec can be read either way, so it may be given or left out.

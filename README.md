@@ -50,26 +50,50 @@ radius, two readings at one angle, or no sound wood.
 - Strength is the section modulus: the second moment of area about an axis through the wood's
   balance point, divided by the distance to the farthest wood on either side.
 - The weakest direction has the lowest modulus, to a tenth of a degree. On a trunk that isn't round,
-  another direction may have lost a greater share, and then that's shown as "Greatest loss".
+  another direction may have lost a greater share, and then that's shown as "Greatest loss". If
+  several directions are equally weak, the one that has lost the most is named.
 
 The figure is about the section's shape alone. It says nothing of wind load, the wood's quality, or
 a thin wall's buckling or splitting, so it isn't a verdict that a tree is safe.
 
 ## What's proved, and what's tested
 
-Proved:
+Proved, for any run that doesn't crash:
 
-- Once the numbers on a line are read, a thickness below 0 or above the radius is refused, 0 is a
-  wound, and any other is kept as it is.
+- Every line that isn't blank, a comment or the header gives a reading, or the file is refused for a
+  line that's at fault. A line is accepted exactly when its fields are possible, and its reading has
+  the numbers that were written. Finding where lines end, and turning digits into a number, are only
+  tested.
 - A set of readings is accepted exactly when it meets the spacing limits and has some sound wood,
-  and accepting it drops or changes no reading.
-- No stretch of wall crosses or touches an angle that was marked as a wound, and each drilling
-  starts a stretch of its measured thickness.
-- Every tenth of a degree is tried, and none has a lower computed modulus than the one that's picked
-  as the weakest.
+  and accepting it drops or changes no reading. The report is made from the readings that were read
+  and accepted.
+- There's no wall anywhere in a wound's width, which is from halfway to one neighbor to halfway to
+  the other. Walls of the drilled thicknesses fill the rest of the way around, and never overlap.
+  Each wound is inside one of the openings that are found for the report. Where an opening starts
+  and ends is only tested.
+- All the wood that goes into the area, the balance point and the moments, or that can count as the
+  farthest, lies within a wall's angles, to a billionth of a degree. That none is left out, how deep
+  it lies, turning an angle into a position, and the formulas themselves are only tested.
+- Every tenth of a degree is tried, and its two moduli are the ones computed for the sound wood and
+  for the solid outline at that angle.
+- The direction that's picked has the lowest of those moduli, unless it's within 0.001% of the lowest
+  and has lost more. Directions between the steps are only tested.
 
-Only tested: reading the text, the outline, turning the walls into a balance point and moduli, the
-greatest loss, the report and the sketch. The figures are compared with textbook formulas for tubes,
-arcs, a half disk, an ellipse and an off-center cavity, and on generated trunks with a separate
-model that counts cells on a grid. Tests also show that turning the trunk, changing the unit or
-reordering the lines leaves the loss the same.
+Checked at run time: every modulus is a positive, finite number, and no wood is placed past the
+center. If either failed, the command would crash and give no figure.
+
+Only tested: the outline, the geometry, the percentage lost, which directions count as separate
+ties, the greatest loss, the wording of the report and of refusals, the sketch, and that the command
+doesn't crash.
+
+- The figures are compared with textbook formulas for tubes, arcs, a half disk, an ellipse and an
+  off-center cavity.
+- Generated trunks are compared with a separate model made of polygons. They have 6 to 28 readings,
+  walls as thin as a 2,000th of the radius, and wounds with and without a radius. Moduli have to
+  agree to 0.01%, plus what a steep outline can bulge in a quarter of a degree. The printed loss,
+  directions, axis, moduli, area, balance point and table are checked against that model too.
+  Thick-walled trunks are also compared, to 5%, with a model that counts cells on a grid.
+- Turning a trunk, changing the unit and reordering the lines move the loss by at most 0.1 of a
+  point.
+- A sample file with each byte changed, added or lost is read as a separate, plain reader reads it.
+- Both examples on this page are run, and the report has to begin as it's shown here.
