@@ -69,8 +69,8 @@ Proved, for any run that doesn't crash:
   and accepted.
 - There's no wall anywhere in a wound's width, which is from halfway to one neighbor to halfway to
   the other. Walls of the drilled thicknesses fill the rest of the way around, and never overlap.
-  Each wound is inside one of the openings that are found for the report. Where an opening starts
-  and ends is only tested.
+  Each wound's marked angle is inside one of the openings that are found for the report. Where an
+  opening starts and ends is only tested.
 - All the wood that goes into the area, the balance point and the moments, or that can count as the
   farthest, lies within a wall's angles, to a billionth of a degree. That none is left out, how deep
   it lies, turning an angle into a position, and the formulas themselves are only tested.
