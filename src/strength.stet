@@ -59,6 +59,11 @@ pub fn Assessment.weakest(self) -> Bending {
   claim identical(result, lowest)
     or is_tie(result, lowest) and result.percent_lost() > lowest.percent_lost() + 0.01
 
+  // If the report says that any direction is the weakest, then none has lost more.
+  claim if @is_even() {
+    every bending in @bendings { bending.percent_lost() <= result.percent_lost() }
+  }
+
   // No other dip in the modulus that ties with the lowest has lost more.
   claim every step, bending in @bendings {
     if is_tie(bending, lowest)
