@@ -40,4 +40,5 @@
   just one of them: the one that has lost the most, give or take 0.01 of a point.
 - The loss can be below zero, as when a wound takes away a ridge that was the farthest wood. It's
   shown as it is, with a caution.
-- The weakest direction is "any" if every direction's modulus is within 0.05% of the lowest.
+- The weakest direction is "any" if every direction's modulus is within 0.05% of the lowest. The loss
+  is then the greatest of them all.

@@ -77,13 +77,14 @@ Proved, for any run that doesn't crash:
 - Every tenth of a degree is tried, and its two moduli are the ones computed for the sound wood and
   for the solid outline at that angle.
 - The direction that's picked has the lowest of those moduli, unless it's within 0.001% of the lowest
-  and has lost more. Directions between the steps are only tested.
+  and has lost more. Or, if all of them are within 0.05%, it's the one that has lost the most.
+  Directions between the steps are only tested.
 
 Checked at run time: every modulus is a positive, finite number, and no wood is placed past the
 center. If either failed, the command would crash and give no figure.
 
 Only tested: the outline, the geometry, the percentage lost, which directions count as separate
-ties, the greatest loss, the wording of the report and of refusals, the sketch, and that the command
+ties, the wording of the report and of refusals, the sketch, and that the command
 doesn't crash.
 
 - The figures are compared with textbook formulas for tubes, arcs, a half disk, an ellipse and an

@@ -55,9 +55,11 @@ pub fn Assessment.weakest(self) -> Bending {
   spec lowest = @lowest()
   claim @bendings.any(bending => identical(bending, result))
 
-  // It has the lowest modulus, unless it ties with that and has lost more.
+  // It has the lowest modulus, unless it ties with that and has lost more, or no direction stands
+  // out from the rest.
   claim identical(result, lowest)
     or is_tie(result, lowest) and result.percent_lost() > lowest.percent_lost() + 0.01
+    or @is_even()
 
   // If the report says that any direction is the weakest, then none has lost more.
   claim if @is_even() {
@@ -73,6 +75,7 @@ pub fn Assessment.weakest(self) -> Bending {
     }
   }
 
+  if @is_even() { return @greatest_loss() }
   first = @lowest()
   var weakest = first
   for step, bending in @bendings {
@@ -113,10 +116,18 @@ fn Assessment.lowest(self) -> Bending {
 
 // On a trunk that isn't round, this can differ from the weakest direction.
 pub fn Assessment.greatest_loss(self) -> Bending {
+  claim @bendings.any(bending => identical(bending, result))
+  claim every bending in @bendings { bending.percent_lost() <= result.percent_lost() }
+
   @bendings.max_by(bending => bending.percent_lost()) else panic("every direction was tried")
 }
 
 pub fn Assessment.is_even(self) -> Bool {
+  spec lowest = @lowest()
+
+  // The limit is written out again here, so that a slip in a constant can't change the promise.
+  claim result == @bendings.all(bending => bending.modulus <= lowest.modulus * 1.0005)
+
   limit = @lowest().modulus * (1 + even_share)
   @bendings.all(bending => bending.modulus <= limit)
 }
