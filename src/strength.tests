@@ -1,7 +1,7 @@
 import ./plain_reader { rows_in }
 import ./polygon_model { Shape }
 import ./section { Point }
-import ./trunks { every_step, survey_of }
+import ./trunks { Radius, every_step, survey_of }
 
 fn assessment_of(text: Str) -> Assessment { assess(survey_of(text)) }
 
@@ -102,4 +102,40 @@ test "no direction stands out if all are within 0.05%, and one does just past th
   wood = Shape.of_wood(rows_in(text))
   expect least < wood.modulus(90) / wood.modulus(0) - 1 < most
   expect assessment_of(text).is_even() == is_even
+}
+
+// Equal walls on one circle, with a wound after each. Since there are at least three, every
+// direction through a wall has the same modulus, and none has a lower one. The outline differs only
+// in the middle of the wounds.
+data Staves { wound_radii: WoundRadii, wound_degrees: WoundDegrees, thickness: Thickness }
+
+type WoundRadii = List<Radius> where 3 <= it.size <= 6
+type WoundDegrees = Int where 4 <= it <= 55
+type Thickness = Int where 1 <= it <= 45
+
+fn Staves.file(self, turn: F64) -> Text {
+  pitch = 360 / F64(@wound_radii.size)
+  width = pitch - F64(@wound_degrees)
+  var text = ""
+  for index, radius in @wound_radii {
+    for (angle, finding) in [
+      (0.0, "45 {@thickness}"),
+      (width / 2, "45 {@thickness}"),
+      (width, "45 {@thickness}"),
+      (width + 1, "45 open"),
+      ((width + pitch) / 2, "{radius} open"),
+      (pitch - 1, "45 open"),
+    ] {
+      text.add("{(F64(index) * pitch + angle + turn).floor_mod(360)} {finding}\n")
+    }
+  }
+
+  text
+}
+
+// The loss comes from a separate integration. It moves by up to 0.07 between two steps.
+test "six equal walls have lost the same, wherever the angles start" {
+  staves = Staves { wound_radii: [54, 42, 55, 33, 58, 59], wound_degrees: 10, thickness: 12 }
+  weakest = assessment_of(staves.file(each(0.0, 0.74, 34.04, 93.24))).weakest()
+  expect weakest.percent_lost().is_near(38.04, 0.07)
 }
