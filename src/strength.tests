@@ -1,7 +1,7 @@
 import ./plain_reader { rows_in }
 import ./polygon_model { Shape }
 import ./section { Point }
-import ./trunks { Radius, every_step, survey_of }
+import ./trunks { Radius, Thousandths, every_step, survey_of }
 
 fn assessment_of(text: Str) -> Assessment { assess(survey_of(text)) }
 
@@ -138,4 +138,22 @@ test "six equal walls have lost the same, wherever the angles start" {
   staves = Staves { wound_radii: [54, 42, 55, 33, 58, 59], wound_degrees: 10, thickness: 12 }
   weakest = assessment_of(staves.file(each(0.0, 0.74, 34.04, 93.24))).weakest()
   expect weakest.percent_lost().is_near(38.04, 0.07)
+}
+
+test "no direction through one of several equal walls has lost more than is reported" (
+  staves: Staves,
+  start: Thousandths,
+) {
+  set_time_limit(120s)
+  turn = F64(start) / 1000
+  assessment = assessment_of(staves.file(turn))
+  weakest = assessment.weakest()
+  pitch = 360 / F64(staves.wound_radii.size)
+  for bending in assessment.bendings {
+    ends = [bending.toward, bending.toward + 180]
+    if ends.any(end => (end - turn).floor_mod(pitch) <= pitch - F64(staves.wound_degrees)) {
+      expect (weakest.modulus / bending.modulus).is_near(1, 0.0005)
+      expect bending.percent_lost() <= weakest.percent_lost() + 0.01
+    }
+  }
 }
