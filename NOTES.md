@@ -36,8 +36,9 @@
 - Beside a wound, a wall keeps its drilled thickness, but never reaches past the center.
 - Directions are tried a tenth of a degree apart. If only a sliver of wood is left, one in between
   can have a far lower modulus, but the loss is 100.0% either way.
-- If separate directions are equally weak (within 0.001%), as mirror images are, the report names
-  just one of them: the one that has lost the most, give or take 0.01 of a point.
+- If separate directions are equally weak (within 0.001%), as mirror images are, or a whole stretch
+  of 2° or more is, the report names just one of them: the one that has lost the most, give or take
+  0.01 of a point.
 - The loss can be below zero, as when a wound takes away a ridge that was the farthest wood. It's
   shown as it is, with a caution.
 - The weakest direction is "any" if every direction's modulus is within 0.05% of the lowest. The loss

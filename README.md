@@ -96,5 +96,7 @@ doesn't crash.
   Thick-walled trunks are also compared, to 5%, with a model that counts cells on a grid.
 - Turning a trunk, changing the unit and reordering the lines move the loss by at most 0.1 of a
   point.
+- On generated trunks of three to six equal walls, where many directions tie, none of those has lost
+  more than is reported.
 - A sample file with each byte changed, added or lost is read as a separate, plain reader reads it.
 - Both examples on this page are run, and the report has to begin as it's shown here.

@@ -10,6 +10,9 @@ const even_share = 0.0005
 // Directions that are equally weak can come out this far apart, since the angles are in steps.
 const tie_ratio = 1.00001
 
+// Ties that go on for this many steps are a level stretch, and not just the bottom of a dip.
+const level_steps = 2 * steps_per_degree
+
 // Losses within this many points of each other count as the same.
 const same_loss = 0.01
 
@@ -66,10 +69,10 @@ pub fn Assessment.weakest(self) -> Bending {
     every bending in @bendings { bending.percent_lost() <= result.percent_lost() }
   }
 
-  // No other dip in the modulus that ties with the lowest has lost more.
+  // No other dip or level stretch that ties with the lowest has lost more.
   claim every step, bending in @bendings {
     if is_tie(bending, lowest)
-        and @is_other_dip(step, lowest)
+        and @is_rival(step, lowest)
         and bending.percent_lost() > lowest.percent_lost() + 0.01 {
       bending.percent_lost() <= result.percent_lost()
     }
@@ -79,7 +82,7 @@ pub fn Assessment.weakest(self) -> Bending {
   first = @lowest()
   var weakest = first
   for step, bending in @bendings {
-    if bending.modulus > first.modulus * tie_ratio or not @is_other_dip(step, first) { continue }
+    if bending.modulus > first.modulus * tie_ratio or not @is_rival(step, first) { continue }
     lost = bending.percent_lost()
     if lost > first.percent_lost() + same_loss and lost > weakest.percent_lost() {
       weakest = bending
@@ -89,13 +92,32 @@ pub fn Assessment.weakest(self) -> Bending {
   weakest
 }
 
+fn Assessment.is_rival(self, step: Int, lowest: Bending) -> Bool {
+  @is_other_dip(step, lowest) or @is_in_level_stretch(step, lowest)
+}
+
 // The steps beside a dip are nearly as low, and the slices leave ripples close to the lowest. Those
 // aren't other directions that tie with it.
 fn Assessment.is_other_dip(self, step: Int, lowest: Bending) -> Bool {
   bending = @bendings[step]
   0.5 < (bending.toward - lowest.toward).abs() < 179.5
-    and bending.modulus <= @bendings[(step - 1).floor_mod(@bendings.size)].modulus
-    and bending.modulus <= @bendings[(step + 1).floor_mod(@bendings.size)].modulus
+    and bending.modulus <= @modulus_at(step - 1)
+    and bending.modulus <= @modulus_at(step + 1)
+}
+
+// Here every step is as weak as the next, and which of them is a dip is just an accident.
+fn Assessment.is_in_level_stretch(self, step: Int, lowest: Bending) -> Bool {
+  var ties = 0
+  for nearby in step - level_steps..=step + level_steps {
+    if @modulus_at(nearby) <= lowest.modulus * tie_ratio { ties += 1 }
+  }
+
+  ties > level_steps
+}
+
+// The steps go on around, past either end.
+fn Assessment.modulus_at(self, step: Int) -> Modulus {
+  @bendings[step.floor_mod(@bendings.size)].modulus
 }
 
 spec fn is_tie(bending: Bending, lowest: Bending) -> Bool {
