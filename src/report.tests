@@ -50,6 +50,13 @@ test "a loss below zero comes with a caution" {
   expect lines.any(line => line.starts_with("Caution"))
 }
 
+test "so does a loss below zero that's only in the table" {
+  lines = lines_of("0 34 34\n60 36 12\n120 35 35\n180 36 26\n240 34 34\n300 36 36")
+  expect lines[0] == "Strength lost      4.5% in the weakest direction"
+  expect lines.any(line => line.ends_with(" -0.2%"))
+  expect lines.any(line => line.starts_with("Caution"))
+}
+
 test "rounding shows no -0.0% and no 360.0°" {
   expect percent(-0.01) == "0.0%"
   expect bearing(each(359.97, -0.01, 360.0)) == "0.0°"
