@@ -57,6 +57,24 @@ test "so does a loss below zero that's only in the table" {
   expect lines.any(line => line.starts_with("Caution"))
 }
 
+type Radius = Int where 30 <= it <= 45
+type Percent = Int where 20 <= it <= 100
+
+// A small hollow in an uneven trunk often moves the balance point toward the farthest wood.
+test "there's a caution just when the report shows a loss below zero, wherever that is" (
+  radii: [Radius; 6],
+  sound: Percent,
+) {
+  set_time_limit(120s)
+  lines = lines_of(every_step(60, angle => {
+    radius = radii[angle / 60]
+    "{radius} {if angle == 0 { radius * sound / 100 } else { radius }}"
+  }))
+
+  expect lines.any(line => line.starts_with("Caution"))
+    == lines.any(line => line.words().any(word => word.starts_with("-") and word.contains("%")))
+}
+
 test "rounding shows no -0.0% and no 360.0°" {
   expect percent(-0.01) == "0.0%"
   expect bearing(each(359.97, -0.01, 360.0)) == "0.0°"
