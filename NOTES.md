@@ -39,7 +39,7 @@
 - If separate directions are equally weak (within 0.001%), as mirror images are, or a whole stretch
   of 2° or more is, the report names just one of them: the one that has lost the most, give or take
   0.01 of a point.
-- The loss can be below zero, as when a wound takes away a ridge that was the farthest wood. It's
-  shown as it is, with a caution.
+- A loss can be below zero, as when a wound takes away a ridge that was the farthest wood. It's
+  shown as it is, with a caution, even if it's only in the table.
 - The weakest direction is "any" if every direction's modulus is within 0.05% of the lowest. The loss
   is then the greatest of them all.

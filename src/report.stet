@@ -41,9 +41,10 @@ fn verdict(assessment: Assessment) -> Text {
     text.add("Greatest loss      {loss(greatest)}, bending toward {both_ways(greatest.toward)}\n")
   }
 
-  if weakest.percent_lost().round_to(1) < 0 {
+  shown = [weakest] + table_bendings(assessment)
+  if shown.any(bending => bending.percent_lost().round_to(1) < 0) {
     text.add(
-      "Caution            the loss is below zero because the farthest wood is now nearer the axis.\n"
+      "Caution            a loss is below zero because the farthest wood is now nearer the axis.\n"
     )
     text.add("                   It doesn't mean that the damage has made the tree safer.\n")
   }
@@ -73,12 +74,18 @@ fn balance(assessment: Assessment, radius: F64) -> Text {
   "{figure(distance)} from the center, toward {bearing(point.east.atan2(point.north).to_degrees())}"
 }
 
+fn table_bendings(assessment: Assessment) -> List<Bending> {
+  List.filled_by(
+    180 / table_step_degrees,
+    row => assessment.bendings[row * table_step_degrees * steps_per_degree],
+  )
+}
+
 fn direction_table(assessment: Assessment) -> Text {
   var rows: List<List<Text>> = [["Bending toward", "Modulus", "If solid", "Lost"]]
-  for angle in 0..180 by table_step_degrees {
-    bending = assessment.bendings[angle * steps_per_degree]
+  for bending in table_bendings(assessment) {
     rows.push([
-      "{angle}° or {angle + 180}°",
+      "{bending.toward}° or {bending.toward + 180}°",
       figure(bending.modulus),
       figure(bending.solid_modulus),
       loss(bending),
