@@ -62,8 +62,8 @@ Proved, for any run that doesn't crash:
 
 - Every line that isn't blank, a comment or the header gives a reading, or the file is refused for a
   line that's at fault. A line is accepted exactly when its fields are possible, and its reading has
-  the numbers that were written. Finding where lines end, and turning digits into a number, are only
-  tested.
+  the numbers that were written. Reading the whole file, finding where its lines end, and turning
+  digits into a number are only tested.
 - A set of readings is accepted exactly when it meets the spacing limits and has some sound wood,
   and accepting it drops or changes no reading. The report is made from the readings that were read
   and accepted.
@@ -76,16 +76,16 @@ Proved, for any run that doesn't crash:
   it lies, turning an angle into a position, and the formulas themselves are only tested.
 - Every tenth of a degree is tried, and its two moduli are the ones computed for the sound wood and
   for the solid outline at that angle.
-- The direction that's picked has the lowest of those moduli, unless it's within 0.001% of the lowest
-  and has lost more. Or, if all of them are within 0.05%, it's the one that has lost the most.
-  Directions between the steps are only tested.
+- The direction that's picked has the lowest of those moduli, or is within 0.001% of it and has lost
+  more. But if all of them are within 0.05%, which the report calls "any", it's the one that has lost
+  the most. Directions between the steps are only tested.
 
 Checked at run time: every modulus is a positive, finite number, and no wood is placed past the
 center. If either failed, the command would crash and give no figure.
 
-Only tested: the outline, the geometry, the percentage lost, which directions count as separate
-ties, the wording of the report and of refusals, the sketch, and that the command
-doesn't crash.
+Only tested: the outline, the geometry, the percentage lost, which directions count as ties, that
+the report prints the direction and figures that were picked, the wording of the report and of
+refusals, the sketch, and that the command doesn't crash.
 
 - The figures are compared with textbook formulas for tubes, arcs, a half disk, an ellipse and an
   off-center cavity.
