@@ -2,18 +2,7 @@
 
 ## Open questions about the spec
 
-- **Which direction is "weakest"?** On a trunk that isn't round, the direction with the lowest
-  section modulus needn't be the one that has lost the greatest share. The spec defines strength as
-  the modulus, so the lowest modulus is the weakest, and it's compared with the solid outline bent
-  the same way. If another direction has lost a greater share, the report gives that too. Among
-  directions that are equally weak, the greatest loss is taken, as the safer figure. So the first
-  line can understate the damage: on one lobed trunk it gives 0.7% while another direction has lost
-  23.8%, and on another, one more wound takes it from 36.3% down to 25.5%. The alternative is to
-  lead with the greatest loss.
-- **How wide is a wound?** The file only says that it's there at an angle. It's taken to reach
-  halfway to the sound drilling on each side. The real edge could be nearer or farther.
-- **Does a wound have a radius?** The spec can be read either way, so it may be given or left out.
-  If it's given, it shapes the solid outline too, so one that's measured to a sunken face lowers the
+- **Should a wound's radius count if it's sunken?** It shapes the solid outline too, so it lowers the
   loss. A tube of radius 30 has lost 54.6% with a wound of radius 30, and 47.1% with one of 20. The
   alternative is to ignore a radius that's below the line between its neighbors.
 - **Is a radius that's far from its neighbors "impossible"?** Here it isn't, so a slipped digit gets
@@ -21,8 +10,6 @@
   it. The alternative is a limit on their ratio, which an arborist would have to set.
 - **Should a second header be refused?** Here it's skipped, so two trees in one file are taken for
   one if they share no angle.
-- **What is "overly sparse"?** Here it's more than 60° between two neighboring readings, or more than
-  120° between two radii. These figures are the builder's, and an arborist should confirm them.
 
 ## Rules that must always hold
 
@@ -37,10 +24,14 @@
 
 ## Other rules
 
+- The weakest direction is the one with the lowest modulus, and it leads the report. If another has
+  lost a greater share, that follows as "Greatest loss".
+- A wound reaches halfway to the reading on each side, and its radius is optional.
+- Neighboring readings are at most 60° apart, and radii at most 120°.
 - A thickness of 0 is an open wound, and an angle of 360 is the same as 0.
 - A line's fields are split by commas or by spaces but not both, so `90 30,5` is refused. Among
   commas, a decimal comma can't be seen: `22,5,open` is a wound of radius 5 at 22°.
-- `#` starts a comment even in a spreadsheet's `#N/A`, so a line that begins with that is skipped.
+- A line that begins with `#` is a comment, even a spreadsheet's `#N/A`.
 - A line, and so a comment, ends at any of Unicode's line breaks, including a lone carriage return.
 - Numbers are rounded to six places. A radius has to be from 0.000001 to 1,000,000.
 - Two readings less than 0.01° apart are refused as the same hole, even if they agree.

@@ -13,6 +13,10 @@ test "a byte-order mark, a header, comments and blank lines hold no readings" {
   expect parse_all("\u{feff}Angle,Radius,Thickness\n# oak\n\n0,30,30\n") == [sound(4, 0, 30, 30)]
 }
 
+test "a line that begins with a spreadsheet's #N/A is a comment" {
+  expect parse_all("#N/A,30,open\n0,30,30\n") == [sound(2, 0, 30, 30)]
+}
+
 test "a comment ends at any line break, and doesn't swallow the wound after it" {
   line_break = each("\n", "\r\n", "\r", "\u{b}", "\u{c}", "\u{85}", "\u{2028}", "\u{2029}")
   expect parse_all("0 30 5 # by the scar{line_break}30 open\n")
