@@ -46,6 +46,16 @@ test "a refusal gives its reason and no figure" with scenarios {
   })
 }
 
+test "two trees in one file are refused at the second header" with scenarios {
+  shell = every_step(60, _ => "30 3")
+  solid = "30 32 32\n90 32 32\n150 32 32\n210 32 32\n270 32 32\n330 32 32\n"
+  input = "angle radius thickness\n{shell}# the next tree\nAngle, Radius, Thickness\n{solid}"
+  with_tool(() => {
+    expect run_command("-", input: input)
+      == refused("line 9: this is a second header: give each tree a file of its own")
+  })
+}
+
 test "bytes that aren't UTF-8 are allowed only in a comment" with scenarios {
   with_tool(() => {
     write_file("comment", concat([tube, "# 30", [0xb0]]))
