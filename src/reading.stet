@@ -52,14 +52,14 @@ spec fn fields_in(content: [u8]) -> List<List<u8>> {
   if written.has(',') { written.parts(',').map(part => part.trim()) } else { written.word_list() }
 }
 
-// Whether a line is anything but a blank, a comment or the header.
-pub spec fn has_data(content: [u8]) -> Bool {
+spec fn is_header(content: [u8]) -> Bool {
   fields = fields_in(content)
-  fields.size > 0
-    and not (fields.size == 3
-      and fields[0] == "angle"
-      and fields[1] == "radius"
-      and fields[2] == "thickness")
+  fields.size == 3 and fields[0] == "angle" and fields[1] == "radius" and fields[2] == "thickness"
+}
+
+// Whether a line is anything but a blank, a comment or a header.
+pub spec fn has_data(content: [u8]) -> Bool {
+  fields_in(content).size > 0 and not is_header(content)
 }
 
 // Reads every line. One that isn't understood is never skipped, since it might be a wound.
@@ -78,6 +78,13 @@ pub fn parse_all(text: Str) -> List<Reading> {
   claim if succeeds {
     every reading in result {
       1 <= reading.line <= lines.size and has_data(lines[reading.line - 1])
+    }
+  }
+
+  // A file that's accepted has one header at most, since another may begin another tree.
+  claim if succeeds {
+    every later in 0..lines.size {
+      every earlier in 0..later { not (is_header(lines[earlier]) and is_header(lines[later])) }
     }
   }
 
