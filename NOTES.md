@@ -8,8 +8,6 @@
 - **Is a radius that's far from its neighbors "impossible"?** Here it isn't, so a slipped digit gets
   a figure: 3 for 30 turns one tube's 51.2% into 43.1%. Only the range of radii and the sketch show
   it. The alternative is a limit on their ratio, which an arborist would have to set.
-- **Should a second header be refused?** Here it's skipped, so two trees in one file are taken for
-  one if they share no angle.
 
 ## Rules that must always hold
 
@@ -21,6 +19,7 @@
    wood, and is compared with the same outline if solid.
 5. No direction is weaker than the one that I'm given, even between my drillings.
 6. The order of my lines, my unit of length and where I start my angles don't change the loss.
+7. I never get a figure from a file with two headers.
 
 ## Other rules
 

@@ -27,7 +27,7 @@ file that can't be read, and 3 if the report couldn't be written. `-` reads stan
 
 Each line has an angle in degrees clockwise from north, the outer radius, and the thickness of sound
 wood or the word `open`. Use any one unit of length, and spaces or commas between the fields. Lines
-can be in any order, the header is optional, and `#` starts a comment.
+can be in any order, one header may stand anywhere, and `#` starts a comment.
 
     angle  radius  thickness
     0      41      14
@@ -39,7 +39,10 @@ can be in any order, the header is optional, and `#` starts a comment.
 
 Readings must be at most 60° apart all the way around, so it takes at least six, and radii at most
 120° apart. A file is also refused if it has an impossible number, wood that's thicker than its
-radius, two readings at one angle, or no sound wood.
+radius, two readings at one angle, no sound wood, or a second header.
+
+Two trees under one header, or under none, can't be noticed. If they share no angle, they're taken
+for one trunk, so give each tree a file of its own.
 
 ## How the figure is worked out
 
@@ -61,9 +64,9 @@ a thin wall's buckling or splitting, so it isn't a verdict that a tree is safe.
 Proved, for any run that doesn't crash:
 
 - Every line that isn't blank, a comment or the header gives a reading, or the file is refused for a
-  line that's at fault. A line is accepted exactly when its fields are possible, and its reading has
-  the numbers that were written. Reading the whole file, finding where its lines end, and turning
-  digits into a number are only tested.
+  line that's at fault. A file with two headers is always refused. A line is accepted exactly when
+  its fields are possible, and its reading has the numbers that were written. Reading the whole
+  file, finding where its lines end, and turning digits into a number are only tested.
 - A set of readings is accepted exactly when it meets the spacing limits and has some sound wood,
   and accepting it drops or changes no reading. The report is made from the readings that were read
   and accepted.

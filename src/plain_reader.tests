@@ -7,7 +7,7 @@ pub data Row { line: Int, angle: F64, radius: F64?, thickness: F64 }
 pub data Unreadable { line: Int }
 
 pub fn rows_in(file: [u8]) -> List<Row> {
-  var rows = List<Row>()
+  var rows = List<Row>(), headers = 0
   for index, written in uncommented_lines(file) {
     line = index + 1
     var fields = List<Text>()
@@ -17,8 +17,12 @@ pub fn rows_in(file: [u8]) -> List<Row> {
       for field in written.words() { fields.push(field) }
     }
 
-    if fields.is_empty() or fields == ["angle", "radius", "thickness"] { continue }
-    rows.push(row_of(line, fields) else fail Unreadable { line })
+    if fields == ["angle", "radius", "thickness"] {
+      headers += 1
+      if headers > 1 { fail Unreadable { line } }
+    } else if not fields.is_empty() {
+      rows.push(row_of(line, fields) else fail Unreadable { line })
+    }
   }
 
   rows

@@ -42,6 +42,7 @@ pub table Mistake | message: Str {
   bad_radius      | "the radius must be a number from 0.000001 to 1000000"
   bad_thickness   | "the thickness must be a number from 0 to the radius, or the word open"
   too_thick       | "the sound wood is thicker than the radius (if it reaches the center, give the radius)"
+  second_header   | "this is a second header: give each tree a file of its own"
 }
 
 pub data BadLine { line: Int, mistake: Mistake }
@@ -91,17 +92,30 @@ pub fn parse_all(text: Str) -> List<Reading> {
   // A refusal names a line that's at fault, and says what's wrong with it.
   claim if fails bad {
     1 <= bad.line <= lines.size
-      and has_data(lines[bad.line - 1])
-      and parse_line(bad.line, lines[bad.line - 1]) fails mistake
-      and mistake == bad.mistake
+      and if is_header(lines[bad.line - 1]) {
+        bad.mistake == :second_header
+          and any earlier in 0..bad.line - 1 { is_header(lines[earlier]) }
+      } else {
+        has_data(lines[bad.line - 1])
+          and parse_line(bad.line, lines[bad.line - 1]) fails mistake
+          and mistake == bad.mistake
+      }
   }
 
-  var readings = List<Reading>()
+  var readings = List<Reading>(), has_header = false
   for index, content in split_lines(text) {
-    if is_skipped(content) { continue }
+    invariant has_header == any earlier in 0..index { is_header(lines[earlier]) }
+
     line = index + 1
-    reading = parse_line(line, content) catch mistake { fail BadLine { line, mistake } }
-    readings.push(reading)
+    match kind_of(content) {
+      :blank => {}
+      :header if has_header => fail BadLine { line, mistake: :second_header }
+      :header => has_header = true
+      :reading => {
+        reading = parse_line(line, content) catch mistake { fail BadLine { line, mistake } }
+        readings.push(reading)
+      }
+    }
   }
 
   readings
@@ -132,10 +146,17 @@ fn split_fields(content: Str) -> List<Text> {
   }
 }
 
-fn is_skipped(content: Str) -> Bool {
-  claim result == not has_data(content)
+type LineKind = blank | header | reading
 
-  split_fields(content) is [] | ["angle", "radius", "thickness"]
+fn kind_of(content: Str) -> LineKind {
+  claim (result == :header) == is_header(content)
+  claim (result == :reading) == has_data(content)
+
+  match split_fields(content) {
+    [] => :blank
+    ["angle", "radius", "thickness"] => :header
+    else => :reading
+  }
 }
 
 // The limits are written out again here, so that a slip in a constant can't change the promise.

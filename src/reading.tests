@@ -82,6 +82,19 @@ fn expect_plain_reading(file: [u8]) {
   expect parse_all(file.utf8_lossy()).map(row_of) == rows
 }
 
+table Sample   | text: Str {
+  header       | "angle radius thickness"
+  other_header | " ANGLE, Radius,thickness # the next tree"
+  comment      | "# angle radius thickness"
+  drilling     | "0 30 5"
+  faulty       | "0 30"
+}
+
+test "one header may stand anywhere, and a second is at fault in its turn, like any other line" {
+  samples = [each(Sample.all), each(Sample.all), each(Sample.all), each(Sample.all)]
+  expect_plain_reading(samples.map(sample => "{sample.text}\n").join(""))
+}
+
 test "a file with any one byte changed, added or lost is read as the plain reader reads it" {
   set_time_limit(120s)
   file =
