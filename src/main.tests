@@ -56,6 +56,19 @@ test "two trees in one file are refused at the second header" with scenarios {
   })
 }
 
+test "a slipped decimal point is refused, with both radii and their lines" with scenarios {
+  trunk = "0 41 14\n60 43 8\n120 39 open\n180 42 13\n240 44 20\n300 42 24\n"
+  (input, radii) = each(
+    (trunk.replace("39", "3.9"), "44 on line 5 is more than 4 times the 3.9 on line 3"),
+    (trunk.replace("43", "430"), "430 on line 2 is more than 4 times the 39 on line 3"),
+  )
+
+  with_tool(() => {
+    expect run_command("-", input: input)
+      == refused("the radius of {radii}: check both for a slipped decimal point")
+  })
+}
+
 test "bytes that aren't UTF-8 are allowed only in a comment" with scenarios {
   with_tool(() => {
     write_file("comment", concat([tube, "# 30", [0xb0]]))
