@@ -11,6 +11,7 @@ pub const max_outline_gap: Degrees = 120
 // Readings in clockwise order from north. A section can only be built from one of these.
 pub type Survey { pub readonly readings: List<Reading> }
   claim is_enough(@readings)
+  claim is_in_proportion(@readings)
   claim every later in 0..@readings.size {
     every earlier in 0..later { @readings[earlier].bearing < @readings[later].bearing }
   }
@@ -30,6 +31,15 @@ spec fn is_enough(readings: [Reading]) -> Bool {
   is_spaced(readings, 0.01, 60)
     and readings.any(reading => not reading.is_wound())
     and is_spaced(readings.filter(reading => reading.radius() is not none), 0.01, 120)
+}
+
+// No radius is more than 4 times another.
+spec fn is_in_proportion(readings: [Reading]) -> Bool {
+  every one in readings {
+    every other in readings {
+      if one.radius() is some(a) and other.radius() is some(b) { a <= b * 4 }
+    }
+  }
 }
 
 // Each step around the trunk is within the limits, including the one that crosses north.
