@@ -5,9 +5,6 @@
 - **Should a wound's radius count if it's sunken?** It shapes the solid outline too, so it lowers the
   loss. A tube of radius 30 has lost 54.6% with a wound of radius 30, and 47.1% with one of 20. The
   alternative is to ignore a radius that's below the line between its neighbors.
-- **Is a radius that's far from its neighbors "impossible"?** Here it isn't, so a slipped digit gets
-  a figure: 3 for 30 turns one tube's 51.2% into 43.1%. Only the range of radii and the sketch show
-  it. The alternative is a limit on their ratio, which an arborist would have to set.
 
 ## Rules that must always hold
 
@@ -19,7 +16,7 @@
    wood, and is compared with the same outline if solid.
 5. No direction is weaker than the one that I'm given, even between my drillings.
 6. The order of my lines, my unit of length and where I start my angles don't change the loss.
-7. I never get a figure from a file with two headers.
+7. I never get a figure from a file with two headers, or with one radius more than 4 times another.
 
 ## Other rules
 
@@ -35,11 +32,11 @@
 - Numbers are rounded to six places. A radius has to be from 0.000001 to 1,000,000.
 - Two readings less than 0.01° apart are refused as the same hole, even if they agree.
 - A trunk that's open at every angle is refused. One with any sound drilling gets a figure.
-- Only the first problem in a file is reported.
+- Only the first problem in a file is reported. Radii that are more than 4 times apart come last of
+  all. That reason gives the largest and the smallest, each with the first line that has it.
 - Beside a wound, a wall keeps its drilled thickness, but never reaches past the center.
 - Directions are tried a tenth of a degree apart. If only a sliver of wood is left, one in between
-  can have a far lower modulus, but the loss is 100.0% either way. If the outline is a needle too,
-  with radii of 1,000 and 0.001, the loss itself can be far off.
+  can have a far lower modulus, but the loss is 100.0% either way.
 - If separate directions are equally weak (within 0.001%), as mirror images are, or a whole stretch
   of 2° or more is, the report names just one of them: the one that has lost the most, give or take
   0.01 of a point.

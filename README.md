@@ -38,11 +38,16 @@ can be in any order, one header may stand anywhere, and `#` starts a comment.
     300    42      24
 
 Readings must be at most 60° apart all the way around, so it takes at least six, and radii at most
-120° apart. A file is also refused if it has an impossible number, wood that's thicker than its
-radius, two readings at one angle, no sound wood, or a second header.
+120° apart. The largest radius may be at most 4 times the smallest, as they're written, and a
+wound's counts too. A file is also refused if it has an impossible number, wood that's thicker than
+its radius, two readings at one angle, no sound wood, or a second header.
 
-Two trees under one header, or under none, can't be noticed. If they share no angle, they're taken
-for one trunk, so give each tree a file of its own.
+Two mistakes can't be noticed, and either can give a reassuring figure:
+
+- Two trees under one header, or under none. If they share no angle, they're taken for one trunk, so
+  give each tree a file of its own.
+- A wrong number that's still possible, such as a radius of 34 for 43, or a thickness of 14 for 1.4.
+  Check the sketch against the tree.
 
 ## How the figure is worked out
 
@@ -67,9 +72,9 @@ Proved, for any run that doesn't crash:
   line that's at fault. A file with two headers is always refused. A line is accepted exactly when
   its fields are possible, and its reading has the numbers that were written. Reading the whole
   file, finding where its lines end, and turning digits into a number are only tested.
-- A set of readings is accepted exactly when it meets the spacing limits and has some sound wood,
-  and accepting it drops or changes no reading. The report is made from the readings that were read
-  and accepted.
+- A set of readings is accepted exactly when it meets the spacing limits, has some sound wood, and
+  has no radius more than 4 times another. Accepting it drops or changes no reading. The report is
+  made from the readings that were read and accepted.
 - There's no wall anywhere in a wound's width, which is from halfway to one neighbor to halfway to
   the other. Walls of the drilled thicknesses fill the rest of the way around, and never overlap.
   Each wound's marked angle is inside one of the openings that are found for the report. Where an

@@ -103,22 +103,26 @@ test "turning the trunk, changing the unit and reordering the lines change nothi
   }
 }
 
-table Extreme | text: Str {
-  speck       | "0.000001 0.000001"
-  film        | "1000000 0.000001"
-  giant       | "1000000 1000000"
-  tiny_wound  | "0.000001 open"
-  huge_wound  | "1000000 open"
+// The radii are as far apart as they may be, on the smallest trunk and on the largest.
+table Extreme | on_smallest: Str    | on_largest: Str {
+  speck       | "0.000001 0.000001" | "250000 0.000001"
+  stump       | "0.000001 0.000001" | "250000 250000"
+  film        | "0.000004 0.000001" | "1000000 0.000001"
+  giant       | "0.000004 0.000004" | "1000000 1000000"
+  tiny_wound  | "0.000001 open"     | "250000 open"
+  huge_wound  | "0.000004 open"     | "1000000 open"
 }
 
 test "the most extreme sizes and the narrowest walls get a report" (
-  sides: [Extreme; 3],
-  rest: Extreme,
+  extremes: [Extreme; 4],
+  is_largest: Bool,
 ) {
   set_time_limit(120s)
-  if sides.all(side => side.text.ends_with("open")) and rest.text.ends_with("open") { return }
-  var text = "359.99 {sides[0].text}\n0 {sides[1].text}\n0.01 {sides[2].text}\n"
-  for angle in 60..=300 by 60 { text.add("{angle} {rest.text}\n") }
+  findings =
+    extremes.map(extreme => if is_largest { extreme.on_largest } else { extreme.on_smallest })
+  if findings.all(finding => finding.ends_with("open")) { return }
+  var text = "359.99 {findings[0]}\n0 {findings[1]}\n0.01 {findings[2]}\n"
+  for angle in 60..=300 by 60 { text.add("{angle} {findings[3]}\n") }
   survey = survey_of(text)
   expect assess(survey).bendings
     .all(bending => bending.modulus > 0 and bending.percent_lost().is_finite())

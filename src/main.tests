@@ -100,7 +100,7 @@ test "a damaged file is refused, or gets the report for all the readings that ar
   new_byte: u8?,
 ) with scenarios {
   set_time_limit(120s)
-  var input = copy "angle,radius,thickness\n30 open # scar\n90, 2.5, open\n{tube}".bytes
+  var input = copy "angle,radius,thickness\n30 open # scar\n90, 32.5, open\n{tube}".bytes
   index = Int(position) % input.size
   if new_byte is some(byte) { input[index] = byte } else { input.truncate(index) }
   with_tool(() => {

@@ -68,7 +68,10 @@ pub fn is_enough(rows: [Row]) -> Bool {
   rows.any(row => row.thickness > 0)
     and is_spaced(rows, 60)
     and is_spaced(rows.filter(row => row.radius is not none), 120)
+    and is_in_proportion(rows.filter_map(row => row.radius))
 }
+
+fn is_in_proportion(radii: [F64]) -> Bool { radii.all(a => radii.all(b => a <= 4 * b)) }
 
 fn is_spaced(rows: [Row], most: F64) -> Bool {
   rows.all(row => {

@@ -1,7 +1,7 @@
 // Tells the arborist why there's no figure, and what to do about it.
-import ./reading { BadLine, Degrees }
+import ./reading { BadLine, Degrees, Length }
 import ./report { exact }
-import ./survey { Flaw, Gap, max_gap, max_outline_gap, min_gap }
+import ./survey { Flaw, Gap, Radius, max_gap, max_outline_gap, max_radius_ratio, min_gap }
 
 pub fn of_line(bad: BadLine) -> Text { "line {bad.line}: {bad.mistake.message}" }
 
@@ -12,9 +12,12 @@ pub fn of_survey(flaw: Flaw) -> Text {
     :unmeasured(gap) => "too sparse: nothing was measured in {stretch(gap)}: readings must be at most {exact(max_gap)}° apart"
     :no_sound_wood => "every reading is an open wound, so there's no sound wood to assess"
     :unknown_outline(gap) => "too sparse: no radius was given in {stretch(gap)}: add one to a wound, so that radii are at most {exact(max_outline_gap)}° apart"
+    :out_of_proportion(smallest, largest) => "the radius of {written(largest)} is more than {max_radius_ratio} times the {written(smallest)}: check both for a slipped decimal point"
   }
 }
 
 fn stretch(gap: Gap) -> Text {
   "the {exact(gap.width)}° from {exact<Degrees>(gap.from.bearing)}° to {exact<Degrees>(gap.to.bearing)}°"
 }
+
+fn written(radius: Radius) -> Text { "{exact<Length>(radius.length)} on line {radius.line}" }

@@ -8,6 +8,9 @@ pub const max_gap: Degrees = 60
 // This allows one wound without a radius among readings that are as far apart as they may be.
 pub const max_outline_gap: Degrees = 120
 
+// No radius may be more than this many times another. A slipped decimal point makes it about 10.
+pub const max_radius_ratio = 4
+
 // Readings in clockwise order from north. A section can only be built from one of these.
 pub type Survey { pub readonly readings: List<Reading> }
   claim is_enough(@readings)
@@ -22,6 +25,10 @@ pub type Flaw =
   | unmeasured(Gap)
   | no_sound_wood
   | unknown_outline(Gap)
+  | out_of_proportion(smallest: Radius, largest: Radius)
+
+// A radius as it was written.
+pub data Radius { line: Int, length: Distance }
 
 // The stretch from one reading clockwise to the next.
 pub data Gap { from: Reading, to: Reading, width: Degrees }
@@ -52,11 +59,35 @@ pub spec fn is_spaced(readings: [Reading], least: Degrees, most: Degrees) -> Boo
 }
 
 pub fn Survey.of(unordered: [Reading]) -> Survey {
-  // Just the sparse and contradictory sets are refused, and no reading is dropped or changed.
-  claim succeeds == is_enough(unordered.sorted_by(reading => reading.bearing))
+  spec clockwise = in_order(unordered)
+
+  // Just the sparse, contradictory and ill-proportioned sets are refused, and no reading is dropped
+  // or changed.
+  claim succeeds == (is_enough(clockwise) and is_in_proportion(clockwise))
   claim if succeeds { is_permutation(result.readings, unordered) }
 
-  readings = unordered.sorted_by(reading => reading.bearing)
+  // Any other flaw comes before the radii's proportion.
+  claim if fails flaw { (flaw is :out_of_proportion(_, _)) == is_enough(clockwise) }
+
+  readings = in_order(unordered)
+  check_enough(readings)
+  check_proportion(readings)
+  Survey { readings }
+}
+
+fn in_order(readings: [Reading]) -> List<Reading> {
+  claim is_permutation(result, readings)
+  claim every later in 0..result.size {
+    every earlier in 0..later { result[earlier].bearing <= result[later].bearing }
+  }
+
+  readings.sorted_by(reading => reading.bearing)
+}
+
+fn check_enough(readings: [Reading]) {
+  claim succeeds == is_enough(readings)
+  claim if fails flaw { flaw is not :out_of_proportion(_, _) }
+
   if readings.is_empty() { fail Flaw.no_readings }
   if first_gap_outside(readings, min_gap, max_gap) is some(gap) {
     fail if gap.width < min_gap { Flaw.same_angle(gap) } else { Flaw.unmeasured(gap) }
@@ -67,15 +98,34 @@ pub fn Survey.of(unordered: [Reading]) -> Survey {
   if first_gap_outside(with_radius, min_gap, max_outline_gap) is some(gap) {
     fail Flaw.unknown_outline(gap)
   }
-
-  Survey { readings }
 }
 
-pub fn Survey.smallest_radius(self) -> Distance { @radii().min() else panic("a survey has radii") }
+fn check_proportion(readings: [Reading]) {
+  claim succeeds == is_in_proportion(readings)
+  claim if fails flaw { flaw is :out_of_proportion(_, _) }
 
-pub fn Survey.largest_radius(self) -> Distance { @radii().max() else panic("a survey has radii") }
+  (smallest, largest) = (smallest_in(readings), largest_in(readings))
+  if largest.length > smallest.length * max_radius_ratio {
+    fail Flaw.out_of_proportion(smallest, largest)
+  }
+}
 
-fn Survey.radii(self) -> List<Distance> { @readings.filter_map(reading => reading.radius()) }
+pub fn Survey.smallest_radius(self) -> Distance { smallest_in(@readings).length }
+
+pub fn Survey.largest_radius(self) -> Distance { largest_in(@readings).length }
+
+// Of equal radii, these two give the first in the file.
+fn smallest_in(readings: [Reading]) -> Radius {
+  radii_in(readings).min_by(radius => (radius.length, radius.line)) else panic("there are radii")
+}
+
+fn largest_in(readings: [Reading]) -> Radius {
+  radii_in(readings).max_by(radius => (radius.length, -radius.line)) else panic("there are radii")
+}
+
+fn radii_in(readings: [Reading]) -> List<Radius> {
+  readings.filter_map(reading => Radius { line: reading.line, length: try reading.radius() })
+}
 
 fn first_gap_outside(readings: [Reading], least: Degrees, most: Degrees) -> Gap? {
   claim if readings.size > 0 { (result is none) == is_spaced(readings, least, most) }

@@ -1,3 +1,4 @@
+import ./reading
 import ./trunks { every_step, survey_of }
 
 fn drilled_at(angles: Str) -> Text { angles.words().map(angle => "{angle} 30 5\n").join("") }
@@ -44,4 +45,34 @@ test "a wide wound needs a radius" {
   } else {
     "30 5"
   })) fails :unknown_outline(Gap { width: 135, .. })
+}
+
+test "a radius may be exactly 4 times another, and no more, even at a wound" {
+  finding = each("5", "open", "0")
+  others = "60 40 12\n120 25 6\n180 15 {each("5", "open")}\n240 28 8\n300 45 15\n"
+  expect survey_of("0 60 {finding}\n{others}").readings.size == 6
+  expect survey_of("0 {each("60.001", "60.000001")} {finding}\n{others}") fails :out_of_proportion(
+    Radius { line: 4, length: 15 },
+    Radius { line: 1, .. },
+  )
+}
+
+test "the least and the greatest radius there can be don't make one trunk" {
+  text = every_step(60, angle => if angle == 0 { "1000000 1000000" } else { "0.000001 0.000001" })
+  expect survey_of(text) fails :out_of_proportion(_, _)
+}
+
+test "of equal radii, the refusal names the first in the file" {
+  expect survey_of(
+    "120 50 5\n180 10 5\n0 50 5\n60 10 5\n240 50 5\n300 10 5"
+  ) fails :out_of_proportion(Radius { line: 2, length: 10 }, Radius { line: 1, length: 50 })
+}
+
+test "every other refusal comes before that of the radii" {
+  slipped = "0 3 open\n60 30 open\n120 30 open\n"
+  expect survey_of(slipped + "180 30") fails reading.BadLine { line: 4, .. }
+  expect survey_of(slipped + drilled_at("180 240 300 360")) fails :same_angle(_)
+  expect survey_of(slipped + drilled_at("180 240")) fails :unmeasured(_)
+  expect survey_of(slipped + "180 open\n240 30 0\n300 open") fails :no_sound_wood
+  expect survey_of(slipped + "180 open\n240 open\n300 30 5") fails :unknown_outline(_)
 }
