@@ -192,3 +192,9 @@ test "if any direction is the weakest, the loss is the greatest of them all" {
   expect lines[1] == "Weakest direction  any, since it's equally strong every way"
   expect not lines.any(line => line.starts_with("Greatest loss"))
 }
+
+test "a wound that's measured to its sunken face has lost as much as one that isn't" {
+  lines = lines_of(every_step(45, angle => if angle == 90 { "20 open" } else { "30 6" }))
+  expect lines[0] == "Strength lost      60.5% in the weakest direction"
+  expect lines[3] == "Section modulus    8373, against 21206 if solid"
+}
