@@ -1,5 +1,5 @@
 // Trunks for the other tests to use.
-import ./plain_reader { Row }
+import ./plain_reader { Row, file_of }
 import ./reading { parse_all }
 import ./survey { Survey }
 
@@ -57,8 +57,10 @@ pub fn Trunk.rows(self) -> List<Row> {
       max(site.step.thousandths, 22_500)
     }
 
+    // No reading may be within 0.01° of the first, and the last gap may not be over 60°.
+    next = if at + step <= 359_990 { at + step } else if at < 300_000 { 359_990 } else { 360_000 }
     share = if at == 0 { max(site.wood.share, 0.1) } else { site.wood.share }
-    is_bare = at > 0 and site.wood == :bare_wound and at + step - last_radius_at <= 120_000
+    is_bare = at > 0 and site.wood == :bare_wound and next - last_radius_at <= 120_000
     rows.push(Row {
       line: rows.size + 1,
       angle: F64((@start + at) % 360_000) / 1000,
@@ -67,8 +69,26 @@ pub fn Trunk.rows(self) -> List<Row> {
     })
 
     if not is_bare { last_radius_at = at }
-    at += step
+    at = next
   }
 
   rows
+}
+
+test "a generated trunk is accepted, even if a step would end just short of a whole turn" {
+  steps: List<Step> = [
+    :widest,
+    :widest,
+    :narrow,
+    :medium,
+    :medium,
+    :closest,
+    :widest,
+    :narrow,
+    :closest,
+    :close,
+  ]
+  sites = steps.map(step => Site { step, radius: 15, wood: :half })
+  rows = Trunk { sites, start: 0, shell: :thick }.rows()
+  expect survey_of(file_of(rows)).readings.last()?.bearing == 359.99
 }
