@@ -2,9 +2,7 @@
 
 ## Open questions about the spec
 
-- **Should a wound's radius count if it's sunken?** It shapes the solid outline too, so it lowers the
-  loss. A tube of radius 30 has lost 54.6% with a wound of radius 30, and 47.1% with one of 20. The
-  alternative is to ignore a radius that's below the line between its neighbors.
+None.
 
 ## Rules that must always hold
 
@@ -17,13 +15,15 @@
 5. No direction is weaker than the one that I'm given, even between my drillings.
 6. The order of my lines, my unit of length and where I start my angles don't change the loss.
 7. I never get a figure from a file with two headers, or with one radius more than 4 times another.
+8. Across a wound, the outline never dips inside the even change between the drillings on either
+   side.
 
 ## Other rules
 
 - The weakest direction is the one with the lowest modulus, and it leads the report. If another has
   lost a greater share, that follows as "Greatest loss".
 - A wound reaches halfway to the reading on each side, and its radius is optional.
-- Neighboring readings are at most 60° apart, and radii at most 120°.
+- Neighboring readings are at most 60° apart, and radii at most 120°. A raised radius counts too.
 - A thickness of 0 is an open wound, and an angle of 360 is the same as 0.
 - A line's fields are split by commas or by spaces but not both, so `90 30,5` is refused. Among
   commas, a decimal comma can't be seen: `22,5,open` is a wound of radius 5 at 22°.

@@ -10,15 +10,15 @@ if solid.
 The report begins like this, and goes on to a table of directions and a sketch of the section.
 
     Strength lost      56.1% in the weakest direction
-    Weakest direction  bending toward 111.7° or 291.7°
-    Bending axis       21.7° or 201.7°, through the balance point
-    Section modulus    24307, against 55408 if solid
-    Greatest loss      56.3%, bending toward 106.3° or 286.3°
+    Weakest direction  bending toward 116.6° or 296.6°
+    Bending axis       26.6° or 206.6°, through the balance point
+    Section modulus    24322, against 55436 if solid
+    Greatest loss      56.5%, bending toward 106.6° or 286.6°
 
     Readings           10, with a radius of 39 to 44
     Open wounds        120.0° to 140.0°
-    Sound wood         48.7% of the area
-    Balance point      10.59 from the center, toward 281.9°
+    Sound wood         48.6% of the area
+    Balance point      10.57 from the center, toward 281.9°
 
 It exits with 0 for a report, 1 if the measurements are refused, 2 for a wrong command line or a
 file that can't be read, and 3 if the report couldn't be written. `-` reads standard input.
@@ -55,6 +55,10 @@ Two mistakes can't be noticed, and either can give a reassuring figure:
   the sound wood counts as hollow, as far as the center.
 - A wound has no wood, and reaches halfway to the drilling on each side. To pin down its width, mark
   it `open` just inside each edge and drill just outside.
+- A wound's radius may have been measured to its sunken face, which would hide some of the loss. So
+  if it's below the even change between the nearest sound drillings on either side, it's raised to
+  that, for every figure and the sketch. A wound with no radius follows the radii on either side, as
+  raised.
 - Strength is the section modulus: the second moment of area about an axis through the wood's
   balance point, divided by the distance to the farthest wood on either side.
 - The weakest direction has the lowest modulus, to a tenth of a degree. On a trunk that isn't round,

@@ -39,7 +39,7 @@ test "the figures agree with the model, which finds no weaker direction" (
   marks = marks_of(sites, turn)
   weakest = assessment_of(marks).weakest()
   wood = Model.of(marks)
-  solid = Model.of(marks.map(mark => Mark { ..mark, thickness: mark.radius }))
+  solid = Model.if_solid(marks)
 
   // The grid can miss a corner of the wood by a cell, which is a few percent of a narrow piece.
   expect (wood.modulus(weakest.toward) / weakest.modulus).is_near(1, 0.05)
@@ -76,7 +76,7 @@ test "thin shells, close readings and bare wounds agree with the polygon model" 
 test "the inputs that were hardest for the two to agree on" {
   // A speck of wood far from the center, and a radius that more than doubles within a degree.
   speck = "0 15 0.0075\n0.01 15 open\n359.99 15 open\n"
-  cliff = "0 36 3.6\n41 15 open\n359.3 15 open\n"
+  cliff = "0 15 1.5\n41 36 open\n359.3 36 open\n"
   text = each(speck, cliff) + every_step(60, _ => "15 open").trim_prefix("0 15 open\n")
   wood = Shape.of_wood(rows_in(text))
   expect assess(survey_of(text)).bendings

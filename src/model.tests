@@ -8,7 +8,26 @@ const cells_per_radius = 150
 
 pub type Model { cells: List<(F64, F64)>, cell_area: F64 }
 
-pub fn Model.of(marks: [Mark]) -> Model {
+pub fn Model.of(marks: [Mark]) -> Model { Model.on_grid(raised(marks)) }
+
+pub fn Model.if_solid(marks: [Mark]) -> Model {
+  Model.on_grid(raised(marks).map(mark => Mark { ..mark, thickness: mark.radius }))
+}
+
+// No wound is inside the even change between the drillings on either side.
+fn raised(marks: [Mark]) -> List<Mark> {
+  drillings = marks.filter(mark => mark.thickness > 0)
+  marks.map(mark => {
+    if mark.thickness > 0 { return mark }
+    back = drillings.map(other => ((mark.angle - other.angle).floor_mod(360), other.radius))
+    ahead = drillings.map(other => ((other.angle - mark.angle).floor_mod(360), other.radius))
+    (past, from) = back.min_by(pair => pair.0) else panic("there's a drilling")
+    (left, to) = ahead.min_by(pair => pair.0) else panic("there's a drilling")
+    Mark { ..mark, radius: max(mark.radius, from + (to - from) * past / (past + left)) }
+  })
+}
+
+fn Model.on_grid(marks: [Mark]) -> Model {
   reach = marks.max_by(mark => mark.radius)?.radius else panic("there are marks")
   side = reach / F64(cells_per_radius)
   var cells = List<(F64, F64)>()

@@ -1,4 +1,5 @@
 // The outside of the trunk, as if it were solid.
+import ./radii { radii_of }
 import ./survey { Survey }
 
 data Corner { angle: F64, radius: F64 }
@@ -7,13 +8,8 @@ data Corner { angle: F64, radius: F64 }
 pub type Outline { corners: List<Corner> }
 
 pub fn Outline.of(survey: Survey) -> Outline {
-  var corners = List<Corner>()
-  for reading in survey.readings {
-    if reading.radius() is some(radius) {
-      corners.push(Corner { angle: F64(reading.bearing), radius: F64(radius) })
-    }
-  }
-
+  var corners = radii_of(survey)
+    .map(radius => Corner { angle: F64(radius.bearing), radius: F64(radius.length) })
   [first, .., last] = corners else panic("a survey has at least three radii")
   corners.insert(0, Corner { ..last, angle: last.angle - 360 })
   corners.push(Corner { ..first, angle: first.angle + 360 })

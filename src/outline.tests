@@ -1,16 +1,22 @@
 import ./plain_reader { file_of }
 import ./trunks { Trunk, survey_of }
 
-const trunk = "30 20 5\n90 30 5\n150 open\n210 50 5\n270 44 open\n330 40 5"
+const trunk = "30 20 5\n90 30 5\n150 open\n210 50 5\n270 47 open\n330 40 5"
 
 test "the outline passes through each radius, even a wound's" {
-  (angle, radius) = each((30.0, 20.0), (90.0, 30.0), (270.0, 44.0), (330.0, 40.0), (390.0, 20.0))
+  (angle, radius) = each((30.0, 20.0), (90.0, 30.0), (270.0, 47.0), (330.0, 40.0), (390.0, 20.0))
   expect Outline.of(survey_of(trunk)).radius_at(angle) == radius
 }
 
 test "it changes evenly between them, across north and across a wound that has no radius" {
   (angle, radius) = each((45.0, 22.5), (0.0, 30.0), (360.0, 30.0), (345.0, 35.0), (150.0, 40.0))
   expect Outline.of(survey_of(trunk)).radius_at(angle) == radius
+}
+
+test "a wound that has no radius follows the one beside it as it's raised" {
+  outline =
+    Outline.of(survey_of("0 20 5\n40 open\n80 15 open\n120 50 5\n180 20 5\n240 20 5\n300 20 5"))
+  expect outline.radius_at(80) == 40 and outline.radius_at(40) == 30
 }
 
 test "the outline never dips inside the even change between two neighboring drillings" (

@@ -23,7 +23,8 @@ pub type Shape {
   yy: F64 = 0,
 }
 
-pub fn Shape.of_wood(rows: [Row]) -> Shape {
+pub fn Shape.of_wood(written: [Row]) -> Shape {
+  rows = raised(written)
   var shape = Shape {}
   for row in rows {
     next = neighbors(rows, row.angle).1
@@ -44,7 +45,21 @@ pub fn Shape.of_wood(rows: [Row]) -> Shape {
 }
 
 pub fn Shape.if_solid(rows: [Row]) -> Shape {
-  Shape.of_wood(rows.map(row => Row { ..row, thickness: 1e9 }))
+  Shape.of_wood(raised(rows).map(row => Row { ..row, thickness: 1e9 }))
+}
+
+// A wound's radius is at least what it would be if the wound weren't there.
+pub fn raised(rows: [Row]) -> List<Row> {
+  drillings = rows.filter(row => row.thickness > 0)
+  rows.map(row => {
+    if row.thickness > 0 { return row }
+    (before, after) = neighbors(drillings, row.angle)
+    (some(from), some(to)) = (before.radius, after.radius) else panic("both have a radius")
+    back = (row.angle - before.angle).floor_mod(360)
+    ahead = (after.angle - row.angle).floor_mod(360)
+    even = (from * ahead + to * back) / (ahead + back)
+    Row { ..row, radius: row.radius.map(radius => max(radius, even)) }
+  })
 }
 
 // The last row at or before an angle, and the first one after it.

@@ -179,10 +179,10 @@ test "the printed figures are the polygon model's, at the printed angles" (trunk
   }
 }
 
-// Three equal cracks leave the wood equally strong every way, but they're in ribs and a furrow, so
+// Three equal cracks leave the wood equally strong every way, but two of them are in ribs, so
 // the solid outline isn't. The small hollow at 50° is just enough to make one modulus the lowest.
 test "if any direction is the weakest, the loss is the greatest of them all" {
-  var text = "50 43 38\n170 43 43\n290 43 43\n110 34 open\n230 52 open\n350 50 open\n"
+  var text = "50 43 38\n170 43 43\n290 43 43\n110 43 open\n230 52 open\n350 50 open\n"
   for at in [0, 120, 240] {
     text.add("{at} 43 43\n{at + 100} 43 43\n{at + 101} 43 open\n{at + 119} 43 open\n")
   }

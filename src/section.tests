@@ -67,9 +67,12 @@ test "a solid ellipse" {
   expect is_close(Section.if_solid(survey).modulus(90), pi / 4 * 20 * 1600, 0.001)
 }
 
-test "wood beside a sunken wound stops at the center" {
-  survey = survey_of(every_step(60, angle => if angle == 0 { "10 open" } else { "30 30" }))
+test "wood beside a wound stops at the center, where the outline narrows" {
+  // From 300° to 330° the wall is 30 thick, and the radius falls to 25.
+  survey = survey_of("0 20 open\n60 10 10\n120 30 30\n180 30 30\n240 30 30\n300 30 30")
   wood = Section.of_sound_wood(survey)
-  expect wood.rays.all(ray => ray.inner.east == 0 and ray.inner.north == 0)
+  western = wood.rays.filter(ray => ray.outer.east < 0)
+  expect western.any(ray => ray.outer.east.hypot(ray.outer.north) < 26)
+  expect western.all(ray => ray.inner.east == 0 and ray.inner.north == 0)
   expect wood.area < Section.if_solid(survey).area
 }

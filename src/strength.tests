@@ -1,7 +1,7 @@
 import ./plain_reader { rows_in }
 import ./polygon_model { Shape }
 import ./section { Point }
-import ./trunks { Radius, Thousandths, every_step, survey_of }
+import ./trunks { Thousandths, every_step, survey_of }
 
 fn assessment_of(text: Str) -> Assessment { assess(survey_of(text)) }
 
@@ -63,12 +63,12 @@ test "a modulus is a positive number" {
   expect Modulus.of(each(F64.nan(), F64.infinity(), 0.0, -1.0)) is none
 }
 
-// Four equal posts, so every direction through a post ties. One wound is sunken, so they've lost
-// different shares. The most is lost at a post's edge, 155° from the turn.
+// Four equal posts, so every direction through a post ties. One wound bulges, so they've lost
+// different shares. The most is lost at a post's edge, 65° from the turn.
 fn posts(turn: F64) -> Text {
   var text = ""
   for post in 0..4 {
-    middle = if post == 0 { "15 open" } else { "30 open" }
+    middle = if post == 0 { "32 open" } else { "30 open" }
     for (angle, finding) in [
       (0, "30 6"),
       (20, "30 6"),
@@ -89,10 +89,10 @@ test "of equally weak directions it's the one that has lost most, wherever the a
   turn = each(0.0, 10.0, 45.0, 90.0, 100.0, 133.33, 271.05)
   weakest = assessment_of(posts(turn)).weakest()
   rows = rows_in(posts(0))
-  modulus = Shape.of_wood(rows).modulus(155)
+  modulus = Shape.of_wood(rows).modulus(65)
   expect (weakest.modulus / modulus).is_near(1, 0.0001)
   expect weakest.percent_lost()
-    .is_near(100 * (1 - modulus / Shape.if_solid(rows).modulus(155)), 0.02)
+    .is_near(100 * (1 - modulus / Shape.if_solid(rows).modulus(65)), 0.02)
 }
 
 test "no direction stands out if all are within 0.05%, and one does just past that" {
@@ -105,11 +105,12 @@ test "no direction stands out if all are within 0.05%, and one does just past th
 }
 
 // Equal walls on one circle, with a wound after each. Since there are at least three, every
-// direction through a wall has the same modulus, and none has a lower one. The outline differs only
+// direction through a wall has the same modulus, and none has a lower one. The outline bulges only
 // in the middle of the wounds.
 data Staves { wound_radii: WoundRadii, wound_degrees: WoundDegrees, thickness: Thickness }
 
-type WoundRadii = List<Radius> where 3 <= it.size <= 6
+type WoundRadius = Int where 45 <= it <= 90
+type WoundRadii = List<WoundRadius> where 3 <= it.size <= 6
 type WoundDegrees = Int where 4 <= it <= 55
 type Thickness = Int where 1 <= it <= 45
 
@@ -135,9 +136,9 @@ fn Staves.file(self, turn: F64) -> Text {
 
 // The loss comes from a separate integration. It moves by up to 0.07 between two steps.
 test "six equal walls have lost the same, wherever the angles start" {
-  staves = Staves { wound_radii: [54, 42, 55, 33, 58, 59], wound_degrees: 10, thickness: 12 }
+  staves = Staves { wound_radii: [54, 45, 55, 45, 58, 59], wound_degrees: 10, thickness: 12 }
   weakest = assessment_of(staves.file(each(0.0, 0.74, 34.04, 93.24))).weakest()
-  expect weakest.percent_lost().is_near(38.04, 0.07)
+  expect weakest.percent_lost().is_near(38.68, 0.07)
 }
 
 test "no direction through one of several equal walls has lost more than is reported" (
