@@ -34,6 +34,7 @@ None.
 - A trunk that's open at every angle is refused. One with any sound drilling gets a figure.
 - Only the first problem in a file is reported. Radii that are more than 4 times apart come last of
   all. That reason gives the largest and the smallest, each with the first line that has it.
+- Raised radii are listed by their true angles, so one at 359.97° comes last, though it shows as 0.0°.
 - Beside a wound, a wall keeps its drilled thickness, but never reaches past the center.
 - Directions are tried a tenth of a degree apart. If only a sliver of wood is left, one in between
   can have a far lower modulus, but the loss is 100.0% either way.

@@ -17,6 +17,7 @@ The report begins like this, and goes on to a table of directions and a sketch o
 
     Readings           10, with a radius of 39 to 44
     Open wounds        120.0° to 140.0°
+    Radius raised      at 130.0°
     Sound wood         48.6% of the area
     Balance point      10.57 from the center, toward 281.9°
 
@@ -58,7 +59,7 @@ Two mistakes can't be noticed, and either can give a reassuring figure:
 - A wound's radius may have been measured to its sunken face, which would hide some of the loss. So
   if it's below the even change between the nearest sound drillings on either side, it's raised to
   that, for every figure and the sketch. A wound with no radius follows the radii on either side, as
-  raised.
+  raised. The report lists the raised ones, but gives the range of radii as they were written.
 - Strength is the section modulus: the second moment of area about an axis through the wood's
   balance point, divided by the distance to the farthest wood on either side.
 - The weakest direction has the lowest modulus, to a tenth of a degree. On a trunk that isn't round,

@@ -49,7 +49,7 @@ pub fn Shape.if_solid(rows: [Row]) -> Shape {
 }
 
 // A wound's radius is at least what it would be if the wound weren't there.
-pub fn raised(rows: [Row]) -> List<Row> {
+fn raised(rows: [Row]) -> List<Row> {
   drillings = rows.filter(row => row.thickness > 0)
   rows.map(row => {
     if row.thickness > 0 { return row }

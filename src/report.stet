@@ -1,5 +1,6 @@
 // Words the results for the arborist.
 import unicode
+import ./radii { radii_of }
 import ./sketch { sketch }
 import ./strength { Assessment, Bending, assess, steps_per_degree }
 import ./survey { Survey }
@@ -58,13 +59,16 @@ fn details(survey: Survey, assessment: Assessment) -> Text {
   range = if least == most { exact(least) } else { "{exact(least)} to {exact(most)}" }
   wounds =
     openings_of(survey).map(opening => "{bearing(F64(opening.from))} to {bearing(F64(opening.to))}")
-  """
-    Readings           {survey.readings.size}, with a radius of {range}
-    Open wounds        {if wounds.is_empty() { "none" } else { wounds.join(", ") }}
-    Sound wood         {percent(100 * assessment.wood.area / assessment.solid.area)} of the area
-    Balance point      {balance(assessment, F64(most))}
-
-    """
+  raised =
+    radii_of(survey).filter(radius => radius.is_raised).map(radius => bearing(F64(radius.bearing)))
+  var text = "Readings           {survey.readings.size}, with a radius of {range}\n"
+  text.add("Open wounds        {if wounds.is_empty() { "none" } else { wounds.join(", ") }}\n")
+  if not raised.is_empty() { text.add("Radius raised      at {raised.join(", ")}\n") }
+  text.add(
+    "Sound wood         {percent(100 * assessment.wood.area / assessment.solid.area)} of the area\n"
+  )
+  text.add("Balance point      {balance(assessment, F64(most))}\n")
+  text
 }
 
 fn balance(assessment: Assessment, radius: F64) -> Text {

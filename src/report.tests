@@ -198,3 +198,42 @@ test "a wound that's measured to its sunken face has lost as much as one that is
   expect lines[0] == "Strength lost      60.5% in the weakest direction"
   expect lines[3] == "Section modulus    8373, against 21206 if solid"
 }
+
+test "only the range of radii and one more line tell a raised wound from one that wasn't sunken" {
+  sunken = report(survey_of(every_step(45, angle => if angle == 90 { "20 open" } else { "30 6" })))
+  level = report(survey_of(every_step(45, angle => if angle == 90 { "30 open" } else { "30 6" })))
+  expect sunken == level.replace(
+    "a radius of 30\nOpen wounds        67.5° to 112.5°\n",
+    "a radius of 20 to 30\nOpen wounds        67.5° to 112.5°\nRadius raised      at 90.0°\n",
+  )
+}
+
+test "raised radii are listed in order from north" {
+  wounds = "340 35 open\n0 44 open\n20 41 0\n130 49 open\n150 open\n"
+  drillings = "320 40 7\n40 48 9\n90 46 12\n170 42 10\n220 44 18\n270 43 15"
+  expect lines_of(wounds + drillings)[..11] == [
+    "Strength lost      69.4% in the weakest direction",
+    "Weakest direction  bending toward 158.2° or 338.2°",
+    "Bending axis       68.2° or 248.2°, through the balance point",
+    "Section modulus    20563, against 67201 if solid",
+    "Greatest loss      69.6%, bending toward 161.4° or 341.4°",
+    "",
+    "Readings           11, with a radius of 35 to 49",
+    "Open wounds        110.0° to 160.0°, 330.0° to 30.0°",
+    "Radius raised      at 20.0°, 340.0°",
+    "Sound wood         32.5% of the area",
+    "Balance point      7.267 from the center, toward 219.4°",
+  ]
+}
+
+test "a lopsided trunk whose radii are exactly 4 times apart gets its figures" {
+  text = "0 60 20\n60 40 12\n120 25 6\n180 15 5\n240 28 8\n300 45 15\nangle radius thickness"
+  lines = lines_of(text)
+  expect lines[0] == "Strength lost      40.8% in the weakest direction"
+  expect lines[3] == "Section modulus    25024, against 42289 if solid"
+  expect lines[6..9] == [
+    "Readings           6, with a radius of 15 to 60",
+    "Open wounds        none",
+    "Sound wood         53.1% of the area",
+  ]
+}

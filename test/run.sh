@@ -33,6 +33,12 @@ expect_exit 0 "$PROGRAM" largest
 expect_text out 'Strength lost      41.0%'
 expect_text out 'Readings           36000'
 
+# As many, with every one but the first a sunken wound, far from the only drilling.
+awk 'BEGIN { print 0, 30, 6; for (i = 1; i < 36000; i++) print i / 100, 20, "open" }' > sunken
+expect_exit 0 "$PROGRAM" sunken
+expect_text out 'against 21206 if solid'
+expect_text out 'Radius raised      at 0.0°, '
+
 expect_exit 2 "$PROGRAM" missing
 expect_text err 'no such file or folder'
 
