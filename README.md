@@ -84,6 +84,9 @@ Proved, for any run that doesn't crash:
   the other. Walls of the drilled thicknesses fill the rest of the way around, and never overlap.
   Each wound's marked angle is inside one of the openings that are found for the report. Where an
   opening starts and ends is only tested.
+- A wound's radius is raised exactly when it's below the even change between the nearest drillings,
+  and just to that, rounded up at the twelfth place. Every other radius is used as it's written.
+  Joining those radii into an outline is only tested.
 - All the wood that goes into the area, the balance point and the moments, or that can count as the
   farthest, lies within a wall's angles, to a billionth of a degree. That none is left out, how deep
   it lies, turning an angle into a position, and the formulas themselves are only tested.
@@ -107,6 +110,7 @@ refusals, the sketch, and that the command doesn't crash.
   agree to 0.01%, plus what a steep outline can bulge in a quarter of a degree. The printed loss,
   directions, axis, moduli, area, balance point and table are checked against that model too.
   Thick-walled trunks are also compared, to 5%, with a model that counts cells on a grid.
+- On generated trunks, the outline never dips inside the even change between two drillings.
 - Turning a trunk, changing the unit and reordering the lines move the loss by at most 0.1 of a
   point.
 - On generated trunks of three to six equal walls, where many directions tie, none of those has lost
