@@ -237,3 +237,15 @@ test "a lopsided trunk whose radii are exactly 4 times apart gets its figures" {
     "Sound wood         53.1% of the area",
   ]
 }
+
+test "the modulus that's shown is the lowest, though another direction gives the loss" {
+  lines = lines_of(every_step(60, angle => if angle == 0 { "39.97 20" } else { "40 20" }))
+  expect lines[..3] == [
+    "Strength lost      6.2% in the weakest direction",
+    "Weakest direction  any, since it's equally strong every way",
+    "Section modulus    47098, against 50258 if solid",
+  ]
+
+  expect lines.has("    0° or 180°    47098     50235  6.2%")
+  expect lines.has("   90° or 270°    47117     50258  6.2%")
+}
