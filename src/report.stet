@@ -23,6 +23,12 @@ const footnote: Text =
   "Angles are clockwise from north. Lengths are in the file's unit, and moduli in its cube.\n"
 
 fn verdict(assessment: Assessment) -> Text {
+  // The modulus that's shown is one that was found, and no direction has a lower one.
+  claim any shown in assessment.bendings {
+    assessment.bendings.all(bending => shown.modulus <= bending.modulus)
+      and result.contains("Section modulus    {figure(shown.modulus)}, ")
+  }
+
   weakest = assessment.weakest()
   greatest = assessment.greatest_loss()
   var text = "Strength lost      {loss(weakest)} in the weakest direction\n"
