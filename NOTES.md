@@ -12,7 +12,15 @@ None.
 3. No wood is counted in an open wound, however narrow it is and whatever is on either side.
 4. Strength is taken about the balance point of the wood that's left, out to the farthest of that
    wood, and is compared with the same outline if solid.
-5. No direction is weaker than the one that I'm given, even between my drillings.
+5. No direction that was tried has a lower modulus than the one that I'm shown, and directions
+   between my drillings are tried too. The direction that's named has that modulus, except that:
+   - If separate directions tie (within 0.001%), as mirror images do, or a whole stretch of 2° or
+     more does, the one that has lost the most is named, give or take 0.01 of a point.
+   - If every direction is within 0.05% of the lowest, the weakest is "any", and the one that has
+     lost the most stands for them all.
+
+   The loss and the "if solid" figure are that direction's. The modulus is still the lowest of all,
+   so dividing it by the "if solid" figure can give up to 0.05 of a point more than the loss.
 6. The order of my lines, my unit of length and where I start my angles don't change the loss.
 7. I never get a figure from a file with two headers, or with one radius more than 4 times another.
 8. Across a wound, the outline never dips inside the even change between the drillings on either
@@ -38,10 +46,5 @@ None.
 - Beside a wound, a wall keeps its drilled thickness, but never reaches past the center.
 - Directions are tried a tenth of a degree apart. If only a sliver of wood is left, one in between
   can have a far lower modulus, but the loss is 100.0% either way.
-- If separate directions are equally weak (within 0.001%), as mirror images are, or a whole stretch
-  of 2° or more is, the report names just one of them: the one that has lost the most, give or take
-  0.01 of a point.
 - A loss can be below zero, as when a wound takes away a ridge that was the farthest wood. It's
   shown as it is, with a caution, even if it's only in the table.
-- The weakest direction is "any" if every direction's modulus is within 0.05% of the lowest. The loss
-  is then the greatest of them all.

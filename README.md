@@ -64,7 +64,8 @@ Two mistakes can't be noticed, and either can give a reassuring figure:
   balance point, divided by the distance to the farthest wood on either side.
 - The weakest direction has the lowest modulus, to a tenth of a degree. On a trunk that isn't round,
   another direction may have lost a greater share, and then that's shown as "Greatest loss". If
-  several directions are equally weak, the one that has lost the most is named.
+  several directions are equally weak, the one that has lost the most is named. It gives the loss
+  and the "if solid" figure, but the modulus that's shown is always the lowest of all.
 
 The figure is about the section's shape alone. It says nothing of wind load, the wood's quality, or
 a thin wall's buckling or splitting, so it isn't a verdict that a tree is safe.
@@ -92,6 +93,8 @@ Proved, for any run that doesn't crash:
   it lies, turning an angle into a position, and the formulas themselves are only tested.
 - Every tenth of a degree is tried, and its two moduli are the ones computed for the sound wood and
   for the solid outline at that angle.
+- The first number on the "Section modulus" line is the lowest of those moduli for the sound wood,
+  with no allowance. Rounding it for print is only tested.
 - The direction that's picked has the lowest of those moduli, or is within 0.001% of it and has lost
   more. But if all of them are within 0.05%, which the report calls "any", it's the one that has lost
   the most. Directions between the steps are only tested.
@@ -100,8 +103,9 @@ Checked at run time: every modulus is a positive, finite number, and no wood is 
 center. If either failed, the command would crash and give no figure.
 
 Only tested: the outline, the geometry, the percentage lost, which directions count as ties, that
-the report prints the direction and figures that were picked, the wording of the report and of
-refusals, the sketch, and that the command doesn't crash.
+the report prints the direction and the other figures that were picked, which radii and lines a
+refusal names, the wording of the report and of refusals, the sketch, and that the command doesn't
+crash.
 
 - The figures are compared with textbook formulas for tubes, arcs, a half disk, an ellipse and an
   off-center cavity.

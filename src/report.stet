@@ -8,7 +8,17 @@ import ./walls { openings_of }
 
 const table_step_degrees = 15
 
+// The modulus that's shown is one that was found, and no direction has a lower one.
+spec fn shows_lowest_modulus(text: Str, bendings: [Bending]) -> Bool {
+  any shown in bendings {
+    bendings.all(bending => shown.modulus <= bending.modulus)
+      and text.contains("Section modulus    {figure(shown.modulus)}, ")
+  }
+}
+
 pub fn report(survey: Survey) -> Text {
+  claim shows_lowest_modulus(result, assess(survey).bendings)
+
   assessment = assess(survey)
   [
     verdict(assessment),
@@ -23,11 +33,7 @@ const footnote: Text =
   "Angles are clockwise from north. Lengths are in the file's unit, and moduli in its cube.\n"
 
 fn verdict(assessment: Assessment) -> Text {
-  // The modulus that's shown is one that was found, and no direction has a lower one.
-  claim any shown in assessment.bendings {
-    assessment.bendings.all(bending => shown.modulus <= bending.modulus)
-      and result.contains("Section modulus    {figure(shown.modulus)}, ")
-  }
+  claim shows_lowest_modulus(result, assessment.bendings)
 
   weakest = assessment.weakest()
   greatest = assessment.greatest_loss()
@@ -42,7 +48,7 @@ fn verdict(assessment: Assessment) -> Text {
   }
 
   text.add(
-    "Section modulus    {figure(weakest.modulus)}, against {figure(weakest.solid_modulus)} if solid\n"
+    "Section modulus    {figure(assessment.lowest().modulus)}, against {figure(weakest.solid_modulus)} if solid\n"
   )
   if loss(greatest) != loss(weakest) {
     text.add("Greatest loss      {loss(greatest)}, bending toward {both_ways(greatest.toward)}\n")

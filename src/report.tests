@@ -161,6 +161,7 @@ test "the printed figures are the polygon model's, at the printed angles" (trunk
       numbers_in(lines[top + 1 + index]) else panic("a row has five numbers")
     expect toward == F64(index * 15) and away == toward + 180
     models.expect_figures(toward, row_modulus, row_solid, row_lost)
+    expect modulus <= row_modulus
   }
 
   expect lines[top + 13] == ""

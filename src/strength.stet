@@ -53,7 +53,7 @@ pub fn assess(survey: Survey) -> Assessment {
 
 // Two directions can be equally weak and yet have lost different shares, if the outline differs
 // inside a wound. Taking the greater loss keeps the figure from depending on where the angles
-// start.
+// start. So this gives the report its direction and its loss, but `lowest` gives it its modulus.
 pub fn Assessment.weakest(self) -> Bending {
   spec lowest = @lowest()
   claim @bendings.any(bending => identical(bending, result))
@@ -124,7 +124,7 @@ spec fn is_tie(bending: Bending, lowest: Bending) -> Bool {
   bending.modulus <= lowest.modulus * 1.00001
 }
 
-fn Assessment.lowest(self) -> Bending {
+pub fn Assessment.lowest(self) -> Bending {
   claim @bendings.any(bending => identical(bending, result))
   claim every bending in @bendings { result.modulus <= bending.modulus }
 
