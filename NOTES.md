@@ -20,7 +20,7 @@ None.
      lost the most stands for them all.
 
    The loss and the "if solid" figure are that direction's. The modulus is still the lowest of all,
-   so dividing it by the "if solid" figure can give up to 0.05 of a point more than the loss.
+   so a loss that's worked out from the two moduli can be about 0.05 of a point above the one shown.
 6. The order of my lines, my unit of length and where I start my angles don't change the loss.
 7. I never get a figure from a file with two headers, or with one radius more than 4 times another.
 8. Across a wound, the outline never dips inside the even change between the drillings on either
@@ -42,7 +42,7 @@ None.
 - A trunk that's open at every angle is refused. One with any sound drilling gets a figure.
 - Only the first problem in a file is reported. Radii that are more than 4 times apart come last of
   all. That reason gives the largest and the smallest, each with the first line that has it.
-- Raised radii are listed by their true angles, so one at 359.97° comes last, though it shows as 0.0°.
+- Raised radii are listed by their true angles, so 359.97° comes last, though it shows as 0.0°.
 - Beside a wound, a wall keeps its drilled thickness, but never reaches past the center.
 - Directions are tried a tenth of a degree apart. If only a sliver of wood is left, one in between
   can have a far lower modulus, but the loss is 100.0% either way.
