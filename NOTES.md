@@ -37,6 +37,8 @@ None.
   commas, a decimal comma can't be seen: `22,5,open` is a wound of radius 5 at 22°.
 - A line that begins with `#` is a comment, even a spreadsheet's `#N/A`.
 - A line, and so a comment, ends at any of Unicode's line breaks, including a lone carriage return.
+- Only the file's first line may begin with a byte-order mark. So two spreadsheet exports that are
+  joined can be refused at the second header for a wrong number, without the word "header".
 - Numbers are rounded to six places. A radius has to be from 0.000001 to 1,000,000.
 - Two readings less than 0.01° apart are refused as the same hole, even if they agree.
 - A trunk that's open at every angle is refused. One with any sound drilling gets a figure.
