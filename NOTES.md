@@ -25,6 +25,10 @@ None.
 7. I never get a figure from a file with two headers, or with one radius more than 4 times another.
 8. Across a wound, the outline never dips inside the even change between the drillings on either
    side.
+9. The cautious loss is never below any other loss in the report.
+10. I'm never told "under the limit" when any loss in the report reaches my limit.
+11. The cautious section never has wood where the measured one has none.
+12. The report never calls a tree safe.
 
 ## Other rules
 
@@ -50,3 +54,7 @@ None.
   can have a far lower modulus, but the loss is 100.0% either way.
 - A loss can be below zero, as when a wound takes away a ridge that was the farthest wood. It's
   shown as it is, with a caution, even if it's only in the table.
+- A limit is never rounded: `20.50` is 20.5, and `20.55` is a wrong option. A tolerance is rounded
+  before its range is checked, as the file's numbers are. An option that's given twice is wrong.
+- A doubt that's halfway between two hundredths, to nine places, is rounded up.
+- Equal doubts go by their true middles, so 359.97° comes last, though it shows as 0.0°.
