@@ -13,7 +13,12 @@ const max_radius: Length = 1_000_000
 pub type Bearing = Degrees where 0 <= it < full_turn
 pub type Distance = Length where 0 < it <= max_radius
 
+// How much a thickness may have been overread.
+pub type Tolerance = Length where 0 <= it <= max_radius
+
 pub data Drilling { radius: Distance, thickness: Distance } where thickness <= radius
+
+pub fn Drilling.reaches_center(self) -> Bool { @thickness == @radius }
 
 pub type Finding = sound(Drilling) | wound(radius: Distance?)
 
