@@ -3,8 +3,9 @@ import ./model { Mark, Model }
 import ./plain_reader { Row, file_of, rows_in }
 import ./polygon_model { Shape }
 import ./report { report }
+import ./section { Section }
 import ./strength { Assessment, assess }
-import ./trunks { Thousandths, Trunk, every_step, survey_of }
+import ./trunks { Overread, Thousandths, Trunk, every_step, survey_of }
 
 type Shift = Int where 0 <= it <= 15
 type Radius = Int where 25 <= it <= 50
@@ -70,6 +71,19 @@ test "thin shells, close readings and bare wounds agree with the polygon model" 
   for degrees in 0..180 {
     expect wood.modulus(F64(degrees)) > least * 0.9999
     expect wood.modulus(F64(degrees) + 0.05) > least - 0.0001 * weakest.solid_modulus
+  }
+}
+
+test "the cautious section agrees with the polygon model" (trunk: Trunk, overread: Overread) {
+  set_time_limit(120s)
+  rows = trunk.rows()
+  found = Section.cautious(survey_of(file_of(rows)), overread.tolerance)
+  expected = Shape.cautious(rows, F64(overread.tolerance))
+  expect (found is none) == (expected is none)
+  (some(section), some(shape)) = (found, expected) else return
+  expect (section.area / shape.area).is_near(1, 0.0001)
+  for toward in 0..180 by 7 {
+    expect shape.agrees_with(section.modulus(F64(toward)), F64(toward))
   }
 }
 

@@ -44,6 +44,25 @@ pub fn Shape.of_wood(written: [Row]) -> Shape {
   shape
 }
 
+// Gives none if no wood is left.
+pub fn Shape.cautious(written: [Row], tolerance: F64) -> Shape? {
+  rows = raised(written)
+  var shape = Shape {}
+  for row in rows { shape.add_cautious_gap(rows, row, tolerance) }
+  if shape.corners.is_empty() { none } else { shape }
+}
+
+fn Shape.add_cautious_gap(edit self, rows: [Row], row: Row, tolerance: F64) {
+  next = neighbors(rows, row.angle).1
+  width = (next.angle - row.angle).floor_mod(360)
+  left = min(row.thickness, next.thickness) - tolerance
+  if row.radius == row.thickness and next.radius == next.thickness {
+    @add(rows, row.angle, width, 1e9, 1e9)
+  } else if left > 0 {
+    @add(rows, row.angle, width, left, left)
+  }
+}
+
 pub fn Shape.if_solid(rows: [Row]) -> Shape {
   Shape.of_wood(raised(rows).map(row => Row { ..row, thickness: 1e9 }))
 }

@@ -1,8 +1,9 @@
 // A cross-section, and its strength when it's bent in any direction. The origin is the point that
 // the drill was aimed at, and angles are in degrees clockwise from north.
 import ./outline { Outline, blend }
+import ./reading { Tolerance }
 import ./survey { Survey, gap_after }
-import ./walls { Wall, walls_of }
+import ./walls { Wall, cautious_walls_of, walls_of }
 
 // The farthest wood can lie between two rays. On a circle that's an error of 2 parts in a million.
 const max_slice_degrees = 0.25
@@ -72,8 +73,30 @@ pub fn Section.of_sound_wood(survey: Survey) -> Section {
     is_in_a_wall(ray.outer, walls) and is_in_a_wall(ray.inner, walls)
   }
 
-  var wood = Wood { outline: Outline.of(survey) }
-  for wall in walls_of(survey) {
+  Section.of_walls(Outline.of(survey), walls_of(survey))
+}
+
+// Gives none if no wood is left.
+pub fn Section.cautious(survey: Survey, tolerance: Tolerance) -> Section? {
+  spec left = cautious_walls_of(survey, tolerance)
+  claim (result is none) == left.is_empty()
+  claim if result is some(section) { lies_in(section, left) }
+
+  walls = cautious_walls_of(survey, tolerance)
+  if walls.is_empty() { return none }
+  Section.of_walls(Outline.of(survey), walls)
+}
+
+spec fn lies_in(section: Section, walls: [Wall]) -> Bool {
+  section.bits.all(bit => is_in_a_wall(bit.at, walls))
+    and section.rays.all(ray => is_in_a_wall(ray.outer, walls) and is_in_a_wall(ray.inner, walls))
+}
+
+fn Section.of_walls(take outline: Outline, walls: [Wall]) -> Section {
+  claim lies_in(result, walls)
+
+  var wood = Wood { outline }
+  for wall in walls {
     // Beside a wound the outline can narrow while the wall doesn't, so the wood ends at the center.
     wood.add(F64(wall.from), F64(wall.to), (share, radius) => {
       min(blend(F64(wall.from_thickness), F64(wall.to_thickness), share), radius)

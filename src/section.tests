@@ -76,3 +76,10 @@ test "wood beside a wound stops at the center, where the outline narrows" {
   expect western.all(ray => ray.inner.east == 0 and ray.inner.north == 0)
   expect wood.area < Section.if_solid(survey).area
 }
+
+test "a tube's cautious section is thinner by the tolerance, until no wood is left" {
+  survey = survey_of(every_step(60, _ => "30 9"))
+  section = Section.cautious(survey, 3) else panic("a wall of 6 is left")
+  expect is_close(section.modulus(17.3), pi / 4 * (810_000 - 331_776) / 30)
+  expect Section.cautious(survey, 9) is none
+}

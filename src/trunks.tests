@@ -1,6 +1,6 @@
 // Trunks for the other tests to use.
 import ./plain_reader { Row, file_of }
-import ./reading { parse_all }
+import ./reading { Tolerance, parse_all }
 import ./survey { Survey }
 
 pub fn survey_of(text: Str) -> Survey { Survey.of(parse_all(text)) }
@@ -44,6 +44,15 @@ pub table Shell | scale: F64 {
   thick         | 1
   thin          | 0.1
   paper         | 0.005
+}
+
+// Some of these are exactly a generated wall's thickness, and the last is more than any.
+pub table Overread | tolerance: Tolerance {
+  nothing          | 0
+  hair             | 0.0075
+  little           | 0.5
+  much             | 7.5
+  everything       | 1_000_000
 }
 
 // Readings that are always accepted: the first is sound, and a wound keeps a radius that's needed.
