@@ -55,7 +55,7 @@ fn verdict(assessment: Assessment) -> Text {
   }
 
   shown = [weakest] + table_bendings(assessment)
-  if shown.any(bending => bending.percent_lost().round_to(1) < 0) {
+  if shown.any(bending => bending.printed_loss() < 0) {
     text.add(
       "Caution            a loss is below zero because the farthest wood is now nearer the axis.\n"
     )
@@ -111,7 +111,7 @@ fn direction_table(assessment: Assessment) -> Text {
   unicode.format_table(rows, [:right, :right, :right, :right])
 }
 
-fn loss(bending: Bending) -> Text { percent(bending.percent_lost()) }
+fn loss(bending: Bending) -> Text { "{bending.printed_loss()}%" }
 
 fn percent(number: F64) -> Text { "{number.round_to(1).to_fixed(1)}%" }
 

@@ -21,6 +21,13 @@ pub data Bending { toward: F64, modulus: Modulus, solid_modulus: Modulus }
 
 pub fn Bending.percent_lost(self) -> F64 { 100 * (1 - @modulus / @solid_modulus) }
 
+pub type Percent = Decimal(1)
+
+// The loss as it's printed, which is also how it's compared with a limit.
+pub fn Bending.printed_loss(self) -> Percent {
+  Percent.units((@percent_lost() * 10).round().to_int() else panic("a loss is a modest number"))
+}
+
 pub data Assessment { wood: Section, solid: Section, bendings: List<Bending> }
 
 pub fn assess(survey: Survey) -> Assessment {

@@ -1,0 +1,85 @@
+// Judges a trunk against the arborist's own limit, by its loss as measured and its cautious loss.
+import ./reading { Tolerance }
+import ./section { Section }
+import ./strength { Assessment, Bending, Percent }
+import ./survey { Survey }
+
+pub type Limit = Percent where 0.1 <= it <= 100
+
+pub data Criteria { limit: Limit, tolerance: Tolerance = 0 }
+
+pub table Verdict | words: Str {
+  over            | "at or over the limit"
+  under           | "under the limit"
+  undecided       | "undecided"
+}
+
+// Both losses are as they're printed.
+pub data Judgment { measured: Percent, cautious: Percent, verdict: Verdict }
+
+spec fn is_greatest(loss: Percent, bendings: [Bending]) -> Bool {
+  bendings.any(bending => bending.printed_loss() == loss)
+    and bendings.all(bending => bending.printed_loss() <= loss)
+}
+
+pub fn judge(survey: Survey, assessment: Assessment, criteria: Criteria) -> Judgment {
+  claim is_greatest(result.measured, assessment.bendings)
+  claim result.cautious
+    == max(result.measured, loss_of_cautious_section(survey, assessment, criteria.tolerance))
+  claim (result.verdict == :over) == (result.measured >= criteria.limit)
+  claim (result.verdict == :under) == (result.cautious < criteria.limit)
+
+  // Neither the cautious loss nor the verdict is ever more reassuring than some direction's loss.
+  claim every bending in assessment.bendings { bending.printed_loss() <= result.cautious }
+  claim every bending in assessment.bendings {
+    if bending.printed_loss() >= criteria.limit { result.verdict != :under }
+  }
+
+  measured = greatest_printed_loss(assessment.bendings)
+
+  // Less wood can have a higher modulus, if what's gone was the farthest.
+  cautious = max(measured, loss_of_cautious_section(survey, assessment, criteria.tolerance))
+  verdict: Verdict = if measured >= criteria.limit {
+    :over
+  } else if cautious < criteria.limit {
+    :under
+  } else {
+    :undecided
+  }
+
+  Judgment { measured, cautious, verdict }
+}
+
+fn loss_of_cautious_section(
+  survey: Survey,
+  assessment: Assessment,
+  tolerance: Tolerance,
+) -> Percent {
+  // It's the greatest over the same directions, and against the same solid outline.
+  claim match Section.cautious(survey, tolerance) {
+    some(left) => is_greatest(result, bendings_of(left, assessment))
+    none => result == 100
+  }
+
+  section = Section.cautious(survey, tolerance) else return 100
+  greatest_printed_loss(bendings_of(section, assessment))
+}
+
+fn bendings_of(section: Section, assessment: Assessment) -> List<Bending> {
+  claim result.size == assessment.bendings.size
+  claim every step, measured in assessment.bendings {
+    result[step].modulus == section.modulus(measured.toward)
+      and result[step].solid_modulus == measured.solid_modulus
+  }
+
+  assessment.bendings.map(bending => Bending {
+    ..bending,
+    modulus: section.modulus(bending.toward),
+  })
+}
+
+fn greatest_printed_loss(bendings: [Bending]) -> Percent {
+  claim is_greatest(result, bendings)
+
+  bendings.map(bending => bending.printed_loss()).max() else panic("every direction was tried")
+}

@@ -1,0 +1,94 @@
+import ./plain_reader { Row, file_of, rows_in }
+import ./polygon_model { Shape }
+import ./strength { assess }
+import ./trunks { Overread, Thousandths, Trunk, every_step, survey_of }
+
+fn judgment_of(text: Str, limit: Limit, tolerance: Tolerance = 0) -> Judgment {
+  survey = survey_of(text)
+  judge(survey, assess(survey), Criteria { limit, tolerance })
+}
+
+// A tube loses the fourth power of its hollow's share: 24.01% here, and 40.96% with a wall of 6.
+test "the verdict compares the losses as they're printed" {
+  (limit, verdict) =
+    each((Limit(24), Verdict.over), (24.1, :undecided), (41, :undecided), (41.1, :under))
+
+  expect judgment_of(every_step(60, _ => "30 9"), limit, 3)
+    == Judgment { measured: 24, cautious: 41, verdict }
+}
+
+test "a loss that's rounded up to the limit has reached it" {
+  expect judgment_of(every_step(60, _ => "30 6"), 41).verdict == :over
+}
+
+test "with no wood left, the cautious loss is 100%, which is under no limit" {
+  expect judgment_of(every_step(60, _ => "30 9"), 100, 9)
+    == Judgment { measured: 24, cautious: 100, verdict: :undecided }
+}
+
+test "a trunk that's sound to the center has lost nothing, whatever the tolerance" {
+  text = every_step(60, angle => "{30 + angle / 20} {30 + angle / 20}")
+  expect judgment_of(text, 0.1, 1_000_000) == Judgment { measured: 0, cautious: 0, verdict: :under }
+}
+
+test "if the cautious section is stronger for losing a ridge, the loss as measured stands" {
+  ridge = "354 30 8\n357 45 open\n0 45 8\n3 45 open\n6 30 8\n"
+  text = ridge + "60 30 8\n120 30 12\n180 30 12\n240 30 12\n300 30 8"
+  shape = Shape.cautious(rows_in(text), 0) else panic("there's wood")
+  solid = Shape.if_solid(rows_in(text))
+  shares =
+    List.filled_by(1800, step => shape.modulus(F64(step) / 10) / solid.modulus(F64(step) / 10))
+  expect shares.min() is some(least) and least.is_near(1 - 0.344, 0.0005)
+  expect loss_of_cautious_section(survey_of(text), assess(survey_of(text)), 0) == 34.4
+  expect judgment_of(text, 35) == Judgment { measured: 37.1, cautious: 37.1, verdict: :over }
+}
+
+test "the smallest scrap that a tolerance can leave gets a figure" {
+  (first, second, tolerance) = each(
+    ("1000000 9", "1000000 9", Tolerance(8.999999)),
+    ("1000000 9", "250000 9", 8.999999),
+    ("0.000004 0.000003", "0.000004 0.000004", 0.000002),
+  )
+
+  radius = first.cut(' ').0
+  text = every_step(60, angle => if angle == 0 { "{first}" } else { "{radius} open" })
+  expect judgment_of("{text}0.01 {second}", 50, tolerance).cautious == 100
+}
+
+test "the cautious loss is the polygon model's" (trunk: Trunk, overread: Overread) {
+  set_time_limit(120s)
+  rows = trunk.rows()
+  survey = survey_of(file_of(rows))
+  assessment = assess(survey)
+  loss = F64(loss_of_cautious_section(survey, assessment, overread.tolerance))
+  shape = Shape.cautious(rows, F64(overread.tolerance)) else {
+    expect loss == 100
+    return
+  }
+
+  // The model is slow, so the program says where to look for the greatest.
+  solid = Shape.if_solid(rows)
+  section = Section.cautious(survey, overread.tolerance) else panic("the model has wood")
+  greatest = bendings_of(section, assessment).max_by(bending => bending.percent_lost())
+    else panic("there are directions")
+  directions = [greatest.toward] + List.filled_by(36, index => F64(index * 5))
+  losses = directions.map(toward => 100 * (1 - shape.modulus(toward) / solid.modulus(toward)))
+  expect losses.max() is some(expected) and loss.is_near(expected, 0.06)
+}
+
+test "the cautious loss is the same after any turn, in another unit and order" (
+  trunk: Trunk,
+  overread: Overread,
+  start: Thousandths,
+) {
+  set_time_limit(120s)
+  changed = Trunk { ..trunk, start }.rows().reversed().map(row => Row {
+    ..row,
+    radius: row.radius.map(radius => radius / 100),
+    thickness: row.thickness / 100,
+  })
+
+  before = judgment_of(file_of(trunk.rows()), 50, overread.tolerance)
+  after = judgment_of(file_of(changed), 50, overread.tolerance.div(100, :down))
+  expect (after.cautious - before.cautious).abs() <= 0.1
+}
