@@ -83,7 +83,76 @@ test "a missing file, a missing operand and help" with scenarios {
     expect run_command("x")
       == CommandResult { exit_code: 2, stderr: "trunk: \"x\": no such file or folder\n" }
     expect run_command("").exit_code == 2
+    expect run_command("--limit 20") == run_command("")
     expect run_command("--help").stdout.contains("ANGLE RADIUS THICKNESS")
+    expect run_command("--help").stdout.contains("--limit PERCENT")
+    expect run_command("--help").stdout.contains("--tolerance LENGTH")
+  })
+}
+
+test "a limit adds one paragraph after the first, and every verdict exits with 0" with scenarios {
+  (options, limit, cautious, verdict) = each(
+    ("--limit 0.1", "0.1%, with a tolerance of 0", "41.0", "at or over the limit"),
+    ("--limit 100.00", "100%, with a tolerance of 0", "41.0", "under the limit"),
+    ("--limit 70 --tolerance 3.0", "70%, with a tolerance of 3", "65.6", "under the limit"),
+    ("--tolerance 3 --limit 50.50", "50.5%, with a tolerance of 3", "65.6", "undecided"),
+    (
+      "--limit 50 --tolerance 0.0000005",
+      "50%, with a tolerance of 0.000001",
+      "41.0",
+      "under the limit",
+    ),
+    ("--limit 50 --tolerance 1000000", "50%, with a tolerance of 1000000", "100.0", "undecided"),
+  )
+
+  var added = "Limit              {limit}\n"
+  added.add("Cautious loss      {cautious}%, against 41.0% as measured\n")
+  added.add("Verdict            {verdict}\n")
+  with_tool(() => {
+    stdout = run_command("tube").stdout.replace("\nReadings", "\n{added}\nReadings")
+    expect run_command("{options} tube") == CommandResult { exit_code: 0, stdout }
+  })
+}
+
+// The file is missing, so any attempt to read it would give another reason.
+fn expect_wrong_option(options: Str, reason: Str) {
+  with_tool(() => {
+    expect run_command("{options} missing")
+      == CommandResult { exit_code: 2, stderr: "trunk: {reason} (see --help)\n" }
+  })
+}
+
+test "a wrong limit is named, before the file is read" with scenarios {
+  expect_wrong_option(
+    "--limit={each("0", "0.09", "-5", "20.55", "20.0000001", "100.1", "20%", "2,5", "nan", "1e99", "")}",
+    "--limit: must be a number from 0.1 to 100, in whole tenths",
+  )
+}
+
+test "so is a wrong tolerance" with scenarios {
+  expect_wrong_option(
+    "--limit 20 --tolerance={each("-0.000001", "1000000.000001", "1cm", "inf", "1e99", "")}",
+    "--tolerance: must be a number from 0 to 1000000",
+  )
+}
+
+test "so is an option that's alone, repeated or without its value" with scenarios {
+  (options, reason) = each(
+    ("--tolerance 1", "--tolerance needs --limit"),
+    ("--tolerance 0", "--tolerance needs --limit"),
+    ("--limit 20 --limit 90", "--limit was given twice"),
+    ("--limit", "--limit: must be a number from 0.1 to 100, in whole tenths"),
+    ("--limit 20 --tolerance", "--tolerance: must be a number from 0 to 1000000"),
+  )
+
+  expect_wrong_option(options, reason)
+}
+
+test "a limit doesn't change a refusal" with scenarios {
+  with_tool(() => {
+    input = every_step(90, _ => "30 30")
+    result = run_command("--limit 33 -", input: input)
+    expect result.exit_code == 1 and result == run_command("-", input: input)
   })
 }
 

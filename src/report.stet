@@ -1,5 +1,6 @@
 // Words the results for the arborist.
 import unicode
+import ./judgment { Criteria, Judgment, judge }
 import ./radii { radii_of }
 import ./sketch { sketch }
 import ./strength { Assessment, Bending, assess, steps_per_degree }
@@ -16,12 +17,21 @@ spec fn shows_lowest_modulus(text: Str, bendings: [Bending]) -> Bool {
   }
 }
 
-pub fn report(survey: Survey) -> Text {
+spec fn shows_judgment(text: Str, judgment: Judgment) -> Bool {
+  text.contains(
+    "Cautious loss      {judgment.cautious}%, against {judgment.measured}% as measured\n"
+  ) and text.contains("Verdict            {judgment.verdict.words}\n")
+}
+
+pub fn report(survey: Survey, criteria: Criteria? = none) -> Text {
   claim shows_lowest_modulus(result, assess(survey).bendings)
+  claim if criteria is some(given) { shows_judgment(result, judge(survey, assess(survey), given)) }
 
   assessment = assess(survey)
+  var opening = headline(assessment)
+  if criteria is some(given) { opening.add("\n{against_limit(survey, assessment, given)}") }
   [
-    verdict(assessment),
+    opening,
     details(survey, assessment),
     direction_table(assessment),
     sketch(survey, assessment),
@@ -32,7 +42,7 @@ pub fn report(survey: Survey) -> Text {
 const footnote: Text =
   "Angles are clockwise from north. Lengths are in the file's unit, and moduli in its cube.\n"
 
-fn verdict(assessment: Assessment) -> Text {
+fn headline(assessment: Assessment) -> Text {
   claim shows_lowest_modulus(result, assessment.bendings)
 
   weakest = assessment.weakest()
@@ -62,6 +72,17 @@ fn verdict(assessment: Assessment) -> Text {
     text.add("                   It doesn't mean that the damage has made the tree safer.\n")
   }
 
+  text
+}
+
+fn against_limit(survey: Survey, assessment: Assessment, criteria: Criteria) -> Text {
+  claim shows_judgment(result, judge(survey, assessment, criteria))
+
+  judgment = judge(survey, assessment, criteria)
+  limit = exact(criteria.limit)
+  var text = "Limit              {limit}%, with a tolerance of {exact(criteria.tolerance)}\n"
+  text.add("Cautious loss      {judgment.cautious}%, against {judgment.measured}% as measured\n")
+  text.add("Verdict            {judgment.verdict.words}\n")
   text
 }
 
