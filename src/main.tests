@@ -108,6 +108,7 @@ test "a limit adds one paragraph after the first, and every verdict exits with 0
   var added = "Limit              {limit}\n"
   added.add("Cautious loss      {cautious}%, against 41.0% as measured\n")
   added.add("Verdict            {verdict}\n")
+  if verdict == "undecided" { added.add("Drill next         no gap stands out\n") }
   with_tool(() => {
     stdout = run_command("tube").stdout.replace("\nReadings", "\n{added}\nReadings")
     expect run_command("{options} tube") == CommandResult { exit_code: 0, stdout }

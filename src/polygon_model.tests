@@ -26,22 +26,23 @@ pub type Shape {
 pub fn Shape.of_wood(written: [Row]) -> Shape {
   rows = raised(written)
   var shape = Shape {}
-  for row in rows {
-    next = neighbors(rows, row.angle).1
-    width = (next.angle - row.angle).floor_mod(360)
-    middle = (row.thickness + next.thickness) / 2
-    if row.thickness > 0 {
-      ending = if next.thickness > 0 { middle } else { row.thickness }
-      shape.add(rows, row.angle, width / 2, row.thickness, ending)
-    }
+  for row in rows { shape.add_measured_gap(rows, row) }
+  shape
+}
 
-    if next.thickness > 0 {
-      starting = if row.thickness > 0 { middle } else { next.thickness }
-      shape.add(rows, row.angle + width / 2, width / 2, starting, next.thickness)
-    }
+fn Shape.add_measured_gap(edit self, rows: [Row], row: Row) {
+  next = neighbors(rows, row.angle).1
+  width = (next.angle - row.angle).floor_mod(360)
+  middle = (row.thickness + next.thickness) / 2
+  if row.thickness > 0 {
+    ending = if next.thickness > 0 { middle } else { row.thickness }
+    @add(rows, row.angle, width / 2, row.thickness, ending)
   }
 
-  shape
+  if next.thickness > 0 {
+    starting = if row.thickness > 0 { middle } else { next.thickness }
+    @add(rows, row.angle + width / 2, width / 2, starting, next.thickness)
+  }
 }
 
 // Gives none if no wood is left.
@@ -61,6 +62,15 @@ fn Shape.add_cautious_gap(edit self, rows: [Row], row: Row, tolerance: F64) {
   } else if left > 0 {
     @add(rows, row.angle, width, left, left)
   }
+}
+
+// What the gap after a row has as measured, less what it has in the cautious section.
+pub fn doubtful_area(written: [Row], index: Int) -> F64 {
+  rows = raised(written)
+  var measured = Shape {}, cautious = Shape {}
+  measured.add_measured_gap(rows, rows[index])
+  cautious.add_cautious_gap(rows, rows[index], 0)
+  measured.area - cautious.area
 }
 
 pub fn Shape.if_solid(rows: [Row]) -> Shape {

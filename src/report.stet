@@ -1,5 +1,6 @@
 // Words the results for the arborist.
 import unicode
+import ./doubt { where_to_drill }
 import ./judgment { Criteria, Judgment, judge }
 import ./radii { radii_of }
 import ./sketch { sketch }
@@ -83,6 +84,12 @@ fn against_limit(survey: Survey, assessment: Assessment, criteria: Criteria) -> 
   var text = "Limit              {limit}%, with a tolerance of {exact(criteria.tolerance)}\n"
   text.add("Cautious loss      {judgment.cautious}%, against {judgment.measured}% as measured\n")
   text.add("Verdict            {judgment.verdict.words}\n")
+  if judgment.verdict == :undecided {
+    places = where_to_drill(survey, assessment.solid.area).map(doubt => bearing(F64(doubt.middle)))
+    advice = if places.is_empty() { "no gap stands out" } else { "at {places.join(", ")}" }
+    text.add("Drill next         {advice}\n")
+  }
+
   text
 }
 

@@ -92,7 +92,7 @@ spec fn lies_in(section: Section, walls: [Wall]) -> Bool {
     and section.rays.all(ray => is_in_a_wall(ray.outer, walls) and is_in_a_wall(ray.inner, walls))
 }
 
-fn Section.of_walls(take outline: Outline, walls: [Wall]) -> Section {
+pub fn Section.of_walls(take outline: Outline, walls: [Wall]) -> Section {
   claim lies_in(result, walls)
 
   var wood = Wood { outline }

@@ -123,7 +123,7 @@ fn wall_after(survey: Survey, index: Int) -> Wall? {
 
 // A wound takes half of the gap beside it. Tapering the wall to nothing at the wound's own angle
 // would shrink a wound that was marked once to a hairline, and so close it.
-fn wall_in(gap: Gap) -> Wall? {
+pub fn wall_in(gap: Gap) -> Wall? {
   claim (result is none) == (gap.from.is_wound() and gap.to.is_wound())
   claim if result is some(wall) and gap.width > 0 and (gap.from.is_wound() or gap.to.is_wound()) {
     (wall.to - wall.from) * 2 <= gap.width and wall.from_thickness == wall.to_thickness
@@ -189,7 +189,7 @@ pub fn cautious_walls_of(survey: Survey, tolerance: Tolerance) -> List<Wall> {
   walls
 }
 
-fn cautious_wall_in(gap: Gap, tolerance: Tolerance) -> Wall? {
+pub fn cautious_wall_in(gap: Gap, tolerance: Tolerance) -> Wall? {
   claim is_cautious(result, gap, tolerance)
 
   (:sound(first), :sound(second)) = (gap.from.finding, gap.to.finding) else return none

@@ -1,0 +1,61 @@
+import ./plain_reader { file_of }
+import ./polygon_model { Shape, doubtful_area }
+import ./trunks { Trunk, every_step, survey_of }
+
+fn places_in(text: Str) -> List<(F64, F64)> {
+  survey = survey_of(text)
+  where_to_drill(survey, Section.if_solid(survey).area)
+    .map(doubt => (F64(doubt.middle), F64(doubt.share)))
+}
+
+const tube = every_step(60, _ => "30 15")
+
+test "an even wall and a solid trunk leave nothing in doubt" {
+  expect places_in(tube).is_empty()
+  expect places_in(every_step(60, angle => "{30 + angle / 20} {30 + angle / 20}")).is_empty()
+}
+
+// The wall has three quarters of the area, in half of each gap.
+test "all the wood beside a wound is in doubt, and none between two wounds" {
+  expect places_in(tube + "12 open\n36 open") == [(48, 2.5), (6, 1.25)]
+}
+
+test "a gap of 2° is listed, and a narrower one isn't" {
+  expect places_in(tube + "2 open\n3.999999 30 15") == [(1, 0.21)]
+}
+
+// The doubt is 5/36 of the extra thickness, so 0.036 makes it 0.005.
+test "a doubt that rounds to 0.00 is passed over" {
+  expect places_in(tube + "30 30 15.035").is_empty()
+  expect places_in(tube + "30 30 15.037") == [(15, 0.01), (45, 0.01)]
+}
+
+test "equal doubts go clockwise from north, even if they're halfway between two hundredths" {
+  turn = each(0..30)
+  var text = ""
+  for index in 0..12 { text.add("{index * 30 + turn} 30 {index % 2 * 15}\n") }
+  first = F64((turn + 15) % 30)
+  expect places_in(text) == [(first, 3.13), (first + 30, 3.13), (first + 60, 3.13)]
+}
+
+test "doubts are equal if they round alike" {
+  expect places_in(tube + "29.99 open").map(place => place.0) == [44.995, 14.995]
+  expect places_in(every_step(60, _ => "30 6") + "29.99 open") == [(14.995, 1.5), (44.995, 1.5)]
+}
+
+test "each gap's doubt is the polygon model's" (trunk: Trunk) {
+  set_time_limit(120s)
+  rows = trunk.rows().sorted_by(row => row.angle)
+  survey = survey_of(file_of(rows))
+  solid = Shape.if_solid(rows)
+  var doubts = doubts_of(survey, Section.if_solid(survey).area)
+  for index, row in rows {
+    width = (rows[(index + 1) % rows.size].angle - row.angle).floor_mod(360).round_to(6)
+    if width < 2 { continue }
+    doubt = doubts.remove(0)
+    expect F64(doubt.middle).is_near((row.angle + width / 2).round_to(6).floor_mod(360), 0.000001)
+    expect F64(doubt.share).is_near(100 * doubtful_area(rows, index) / solid.area, 0.0055)
+  }
+
+  expect doubts.is_empty()
+}
