@@ -1,6 +1,6 @@
 import ./plain_reader { file_of }
 import ./polygon_model { Shape }
-import ./trunks { Trunk, every_step, survey_of }
+import ./trunks { Overread, Trunk, every_step, survey_of }
 
 fn lines_of(text: Str) -> List<Text> { report(survey_of(text)).lines().map(line => Text(line)) }
 
@@ -249,4 +249,107 @@ test "the modulus that's shown is the lowest, though another direction gives the
 
   expect lines.has("    0° or 180°    47098     50235  6.2%")
   expect lines.has("   90° or 270°    47117     50258  6.2%")
+}
+
+// The paragraph comes just before the details, and all the rest is as it is without a limit.
+fn expect_paragraph(text: Str, criteria: Criteria, paragraph: [Str]) {
+  survey = survey_of(text)
+  expect report(survey, criteria)
+    == report(survey).replace("\n\nReadings", "\n\n{paragraph.join("\n")}\n\nReadings")
+}
+
+test "the greatest loss reaches the limit, though the first line's doesn't" {
+  text = "0 41 14\n40 43 8\n85 42 4.5\n110 40 4\n130 39 open\n"
+    + "150 40 6\n200 42 13\n245 44 21\n290 42 24\n325 40 19\n"
+  expect_paragraph(text, Criteria { limit: 56.5, tolerance: 0.50 }, [
+    "Limit              56.5%, with a tolerance of 0.5",
+    "Cautious loss      69.9%, against 56.5% as measured",
+    "Verdict            at or over the limit",
+  ])
+}
+
+test "an off-center cavity is undecided, with three places to drill" {
+  text = "30 40 12\n90 40 22.7\n150 40 29.3\n210 40 29.3\n270 40 22.7\n330 40 12\n"
+  expect_paragraph(text, Criteria { limit: 20 }, [
+    "Limit              20%, with a tolerance of 0",
+    "Cautious loss      22.2%, against 18.4% as measured",
+    "Verdict            undecided",
+    "Drill next         at 60.0°, 300.0°, 120.0°",
+  ])
+}
+
+test "a cautious loss that's just at the limit isn't under it" {
+  text = "0 30 9\n60 30 9\n120 30 9\n180 30 9\n240 30 9\n300 30 9\n"
+  expect_paragraph(text, Criteria { limit: 28.9, tolerance: 1 }, [
+    "Limit              28.9%, with a tolerance of 1",
+    "Cautious loss      28.9%, against 24.0% as measured",
+    "Verdict            undecided",
+    "Drill next         no gap stands out",
+  ])
+}
+
+test "solid gaps stay solid in a trunk that's under the limit" {
+  text = "0 30 30\n45 48 48\n90 32 32\n135 31 18\n180 30 14\n225 31 19\n270 33 33\n315 46 46\n"
+  expect_paragraph(text, Criteria { limit: 33.0, tolerance: 1 }, [
+    "Limit              33%, with a tolerance of 1",
+    "Cautious loss      11.2%, against 5.4% as measured",
+    "Verdict            under the limit",
+  ])
+}
+
+test "with a wound beside every drilling, the cautious section has no wood" {
+  text = "30 30 15\n80  open\n130 30 15\n170 30 open\n230 30 15\n"
+    + "270 24 open\n300 30 15\n340 30 open\n"
+  expect_paragraph(text, Criteria { limit: 100 }, [
+    "Limit              100%, with a tolerance of 0",
+    "Cautious loss      100.0%, against 57.0% as measured",
+    "Verdict            undecided",
+    "Drill next         at 200.0°, 5.0°, 55.0°",
+  ])
+}
+
+test "the cautious loss isn't below the measured one, though a ridge is gone" {
+  text = "0 45 8\n3 45 open\n6 30 8\n60 30 8\n120 30 12\n"
+    + "180 30 12\n240 30 12\n300 30 8\n354 30 8\n357 45 open\n"
+  expect_paragraph(text, Criteria { limit: 50 }, [
+    "Limit              50%, with a tolerance of 0",
+    "Cautious loss      37.1%, against 37.1% as measured",
+    "Verdict            under the limit",
+  ])
+}
+
+test "the limit's paragraph comes after a caution" {
+  survey = survey_of("0 34 34\n60 36 12\n120 35 35\n180 36 26\n240 34 34\n300 36 36")
+  expect report(survey, Criteria { limit: 20 }).contains("made the tree safer.\n\nLimit  ")
+}
+
+type Tenths = Int where -2 <= it <= 20
+
+test "no loss in the report is above the cautious one, or reaches a limit that it's under" (
+  trunk: Trunk,
+  overread: Overread,
+  margin: Tenths,
+) {
+  set_time_limit(120s)
+  survey = survey_of(file_of(trunk.rows()))
+  var losses = List<strength.Percent>()
+  for line in report(survey).lines() {
+    if line.starts_with("Sound wood") { continue }
+    losses.append(
+      line.words()
+        .filter_map(word => strength.Percent.read(try word.trim_suffix(",").strip_suffix("%")))
+    )
+  }
+
+  expect losses.size >= 13
+  greatest = losses.max() else panic("there are losses")
+  limit = (greatest + strength.Percent.units(margin)).clamp(0.1, 100)
+  text = report(survey, Criteria { limit, tolerance: overread.tolerance })
+  some([cautious, measured]) = numbers_after("Cautious loss", text.lines().map(line => Text(line)))
+    else panic("there are two losses")
+  expect measured == F64(greatest) and cautious >= measured
+  expect text.contains("at or over the limit") == (greatest >= limit)
+  expect text.contains("under the limit") == (cautious < F64(limit))
+  expect text.contains("Drill next") == text.contains("undecided")
+  expect not text.replace("made the tree safer", "").contains("safe")
 }

@@ -39,6 +39,16 @@ expect_exit 0 "$PROGRAM" sunken
 expect_text out 'against 21206 if solid'
 expect_text out 'Radius raised      at 0.0°, '
 
+expect_exit 0 "$PROGRAM" --limit 50 --tolerance 3 largest
+expect_text out 'Cautious loss      65.6%, against 41.0% as measured'
+expect_text out 'Drill next         no gap stands out'
+
+expect_exit 0 "$PROGRAM" --limit 50 sunken
+expect_text out 'Verdict            at or over the limit'
+
+expect_exit 2 "$PROGRAM" --limit tube
+expect_text err '--limit'
+
 expect_exit 2 "$PROGRAM" missing
 expect_text err 'no such file or folder'
 
