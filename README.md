@@ -70,6 +70,48 @@ Two mistakes can't be noticed, and either can give a reassuring figure:
 The figure is about the section's shape alone. It says nothing of wind load, the wood's quality, or
 a thin wall's buckling or splitting, so it isn't a verdict that a tree is safe.
 
+## Judging a trunk against your limit
+
+Even blending flatters an off-center cavity: one that has really lost 54% can give 46% from six
+drillings. Give a limit, and the report adds a cautious loss, a verdict and where to drill next.
+
+- `--limit PERCENT` is from 0.1 to 100, in whole tenths. The limit is your own choice as the
+  arborist. The program doesn't suggest one.
+- `--tolerance LENGTH` is how much a thickness may have been overread, in the file's unit: 0 to
+  1,000,000, rounded to six places. It's 0 if left out, and needs `--limit`.
+
+With `--limit 60 --tolerance 0.5`, the oak's report has this after its first paragraph:
+
+    Limit              60%, with a tolerance of 0.5
+    Cautious loss      69.9%, against 56.5% as measured
+    Verdict            undecided
+    Drill next         at 175.0°, 222.5°, 20.0°
+
+The cautious section has the same outline. In each gap between neighboring readings:
+
+- If either is a wound, the whole gap has no wood.
+- If both are sound to the center, the gap stays solid, whatever the tolerance.
+- Otherwise the wall has the thinner of the two thicknesses, less the tolerance, all the way across.
+  If that's 0 or less, the gap has no wood.
+
+The loss "as measured" is the greatest in any direction, so it can be above the first line's. The
+cautious loss is the cautious section's greatest, about its own balance point and against the same
+solid outline, or the loss as measured if that's greater. With no wood left it's 100.0%.
+
+**The cautious loss is no guarantee,** since a thinner spot can hide between two drillings.
+
+The verdict compares the losses as they're printed. Each one exits with 0, and none means that a
+tree is safe.
+
+- `at or over the limit`: the loss as measured reaches your limit.
+- `under the limit`: the cautious loss is below it.
+- `undecided`: neither.
+
+If it's undecided, "Drill next" lists the middles of up to three gaps, most doubt first, and equal
+doubts clockwise from north. A gap's doubt is its wood as measured, less its wood in the cautious
+section with no tolerance, as a percentage of the whole solid area, to two places. Gaps under 2°
+wide or with a doubt of 0.00 are passed over. If none is left, it says `no gap stands out`.
+
 ## What's proved, and what's tested
 
 Proved, for any run that doesn't crash:
@@ -98,26 +140,40 @@ Proved, for any run that doesn't crash:
 - The direction that's picked has the lowest of those moduli, or is within 0.001% of it and has lost
   more. But if all of them are within 0.05%, which the report calls "any", it's the one that has lost
   the most. Directions between the steps are only tested.
+- The cautious section has just the walls that the three rules above give it. Each has the angles of
+  a measured wall, and is no thicker at either end, so it has no wood where the measured section has
+  none. Its wood lies within those walls' angles. As above, how deep it lies and that none is left
+  out are only tested.
+- The loss as measured is the greatest of the rounded losses in the directions that were tried. The
+  cautious loss is the greater of that and the cautious section's, which is 100% with no wood. So
+  it's never below any direction's loss.
+- The verdict follows from those two and the limit, as above. It's never "under the limit" if any
+  direction's loss reaches the limit. The report prints those two losses and that verdict. Rounding
+  a loss, and that the report's other lines print those same rounded losses, are only tested.
+- Of the doubts that were found, the places to drill are the three greatest above 0.00, or all if
+  there are fewer, in the order above. Finding each gap's doubt and middle, passing over narrow gaps
+  and printing the line are only tested.
 
 Checked at run time: every modulus is a positive, finite number, and no wood is placed past the
 center. If either failed, the command would crash and give no figure.
 
-Only tested: the outline, the geometry, the percentage lost, which directions count as ties, that
-the report prints the direction and the other figures that were picked, which radii and lines a
-refusal names, the wording of the report and of refusals, the sketch, and that the command doesn't
-crash.
+Only tested: reading the options, the outline, the geometry, the percentage lost, which directions
+count as ties, that the report prints the direction and the other figures that were picked, which
+radii and lines a refusal names, the wording of the report and of refusals, the sketch, and that the
+command doesn't crash.
 
 - The figures are compared with textbook formulas for tubes, arcs, a half disk, an ellipse and an
   off-center cavity.
 - Generated trunks are compared with a separate model made of polygons. They have 6 to 28 readings,
   walls as thin as a 2,000th of the radius, and wounds with and without a radius. Moduli have to
   agree to 0.01%, plus what a steep outline can bulge in a quarter of a degree. The printed loss,
-  directions, axis, moduli, area, balance point and table are checked against that model too.
+  directions, axis, moduli, area, balance point and table are checked against that model too, as are
+  the cautious section, its loss and each gap's doubt.
   Thick-walled trunks are also compared, to 5%, with a model that counts cells on a grid.
 - On generated trunks, the outline never dips inside the even change between two drillings.
-- Turning a trunk, changing the unit and reordering the lines move the loss by at most 0.1 of a
-  point.
+- Turning a trunk, changing the unit and reordering the lines move the loss, and the cautious loss,
+  by at most 0.1 of a point.
 - On generated trunks of three to six equal walls, where many directions tie, none of those has lost
   more than is reported.
 - A sample file with each byte changed, added or lost is read as a separate, plain reader reads it.
-- Both examples on this page are run, and the report has to begin as it's shown here.
+- The examples on this page are run, and the report has to be as it's shown here.

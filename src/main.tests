@@ -231,3 +231,12 @@ test "the sample file in README.md gets a report, with its wound" with scenarios
     )
   })
 }
+
+test "the oak is judged as README.md shows" with scenarios {
+  with_tool(() => {
+    options = "--limit 60 --tolerance 0.5"
+    expect readme.contains("With `{options}`, the oak's report")
+    write_file("oak.txt", oak)
+    expect run_command("{options} oak.txt").stdout.contains("\n\n{readme_block("Limit")}Readings")
+  })
+}
