@@ -2,7 +2,11 @@
 
 ## Open questions about the spec
 
-None.
+- Should the loss under the bark count toward the limit? The ticket for `--bark` keeps the figures
+  from the readings as written, but rules 9 and 10 cover every loss in the report. So the cautious
+  loss is raised to the loss under the bark if that's greater, which can turn "under the limit" into
+  "undecided". It never gives "at or over the limit", which still goes by the loss as measured. The
+  cautious section itself keeps its bark, unless the tolerance includes it.
 
 ## Rules that must always hold
 
@@ -29,6 +33,8 @@ None.
 10. I'm never told "under the limit" when any loss in the report reaches my limit.
 11. The cautious section never has wood where the measured one has none.
 12. The report never calls a tree safe.
+13. The loss under the bark is the greatest loss that I'd get by subtracting the bark by hand.
+14. Without `--bark`, no allowance for bark is made in any answer.
 
 ## Other rules
 
@@ -53,8 +59,15 @@ None.
 - Directions are tried a tenth of a degree apart. If only a sliver of wood is left, one in between
   can have a far lower modulus, but the loss is 100.0% either way.
 - A loss can be below zero, as when a wound takes away a ridge that was the farthest wood. It's
-  shown as it is, with a caution, even if it's only in the table.
-- A limit is never rounded: `20.50` is 20.5, and `20.55` is a wrong option. A tolerance is rounded
-  before its range is checked, as the file's numbers are. An option that's given twice is wrong.
+  shown as it is, with a caution, even if it's only in the table or only under the bark.
+- A limit is never rounded: `20.50` is 20.5, and `20.55` is a wrong option. A tolerance or a bark
+  is rounded before its range is checked, as the file's numbers are. An option that's given twice is
+  wrong.
 - A doubt that's halfway between two hundredths, to nine places, is rounded up.
 - Equal doubts go by their true middles, so 359.97° comes last, though it shows as 0.0°.
+- The bark and the file's numbers are each rounded to six places before one is taken from the other.
+- The bark comes off the radii as they're written, and sunken wounds are raised after that. A
+  drilling that has become a wound keeps its radius, and can be raised too.
+- A file's own refusal comes before any under the bark. Of those, a radius of 0 or less comes first,
+  and the reason gives the first line that has one, with its radius as written. A reason for radii
+  that are more than 4 times apart gives them with the bark taken off.
