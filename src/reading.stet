@@ -16,6 +16,9 @@ pub type Distance = Length where 0 < it <= max_radius
 // How much a thickness may have been overread.
 pub type Tolerance = Length where 0 <= it <= max_radius
 
+// The bark's thickness.
+pub type Bark = Length where 0 <= it <= max_radius
+
 pub data Drilling { radius: Distance, thickness: Distance } where thickness <= radius
 
 pub fn Drilling.reaches_center(self) -> Bool { @thickness == @radius }

@@ -123,7 +123,7 @@ fn largest_in(readings: [Reading]) -> Radius {
   radii_in(readings).max_by(radius => (radius.length, -radius.line)) else panic("there are radii")
 }
 
-fn radii_in(readings: [Reading]) -> List<Radius> {
+pub fn radii_in(readings: [Reading]) -> List<Radius> {
   readings.filter_map(reading => Radius { line: reading.line, length: try reading.radius() })
 }
 
