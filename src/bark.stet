@@ -1,6 +1,10 @@
 // Takes the bark off a trunk whose radii and thicknesses were measured from the outside of it.
 import ./reading { Bark, Drilling, Finding, Length, Reading }
+import ./strength { Percent, assess, greatest_printed_loss, is_greatest }
 import ./survey { Radius, Survey, radii_in }
+
+// The greatest loss in any direction, as it's printed, with this much bark taken off.
+pub data UnderBark { bark: Bark, loss: Percent }
 
 // A radius, as it was written, that the bark leaves nothing of.
 pub data AllBark { radius: Radius }
@@ -25,10 +29,19 @@ spec fn is_peeled(inner: Reading, written: Reading, bark: Bark) -> Bool {
     }
 }
 
-// The trunk under the bark has to pass the same checks as any file.
-pub fn survey_under(bark: Bark, survey: Survey) -> Survey {
-  Survey.of(peel_all(survey.readings, bark))
+pub fn loss_under(bark: Bark, survey: Survey) -> UnderBark {
+  claim succeeds == (survey_under(bark, survey) returns _)
+  claim if succeeds {
+    result.bark == bark
+      and survey_under(bark, survey) returns inner
+      and is_greatest(result.loss, assess(inner).bendings)
+  }
+
+  UnderBark { bark, loss: greatest_printed_loss(assess(survey_under(bark, survey)).bendings) }
 }
+
+// The trunk under the bark has to pass the same checks as any file.
+fn survey_under(bark: Bark, survey: Survey) -> Survey { Survey.of(peel_all(survey.readings, bark)) }
 
 fn peel_all(readings: [Reading], bark: Bark) -> List<Reading> {
   claim fails == readings.any(written => is_all_bark(written, bark))

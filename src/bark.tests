@@ -1,4 +1,6 @@
-import ./trunks { every_step, survey_of }
+import ./plain_reader { Row, file_of, is_enough }
+import ./report { report }
+import ./trunks { Trunk, every_step, survey_of }
 
 fn under(bark: Bark, text: Str) -> List<Reading> { survey_under(bark, survey_of(text)).readings }
 
@@ -30,4 +32,47 @@ test "a radius that's all bark is refused first, at the first such line in the f
   expect under(12, text) fails AllBark { radius: Radius { line: 2, length: 12 } }
   expect under(11, text) fails AllBark { radius: Radius { line: 3, length: 11 } }
   expect under(1_000_000, text) fails AllBark { radius: Radius { line: 1, length: 40 } }
+}
+
+// A tube loses the fourth power of its hollow's share, which is 21 of 28 here.
+test "the loss is against the smaller outline" {
+  expect loss_under(2, survey_of(every_step(60, _ => "30 9"))) == UnderBark { bark: 2, loss: 31.6 }
+}
+
+test "a drilling that has become a wound is raised if it's sunken" {
+  sunken = every_step(45, angle => if angle == 90 { "22 2" } else { "32 8" })
+  expect loss_under(2, survey_of(sunken)).loss == 60.5
+}
+
+// Some of these are exactly a generated wall's thickness, or the smallest radius.
+table Depth | bark: Bark {
+  nothing   | 0
+  hair      | 0.0075
+  thin      | 0.15
+  usual     | 1.5
+  thick     | 7.5
+  whole     | 15
+}
+
+test "the loss is the greatest in the report on a file that was subtracted by hand" (
+  trunk: Trunk,
+  depth: Depth,
+) {
+  set_time_limit(120s)
+  survey = survey_of(file_of(trunk.rows()))
+  by_hand = trunk.rows().map(row => Row {
+    ..row,
+    radius: row.radius.map(radius => (radius - F64(depth.bark)).round_to(6)),
+    thickness: max(row.thickness - F64(depth.bark), 0).round_to(6),
+  })
+
+  if by_hand.any(row => row.radius is some(radius) and radius <= 0) {
+    expect loss_under(depth.bark, survey) fails AllBark { .. }
+  } else if not is_enough(by_hand) {
+    expect loss_under(depth.bark, survey) fails :no_sound_wood | :out_of_proportion(_, _)
+  } else {
+    text = report(survey_of(file_of(by_hand)))
+    label = if text.contains("Greatest loss") { "Greatest loss" } else { "Strength lost" }
+    expect text.contains("{label}      {loss_under(depth.bark, survey).loss}%")
+  }
 }

@@ -1,7 +1,7 @@
 // Judges a trunk against the arborist's own limit, by its loss as measured and its cautious loss.
 import ./reading { Tolerance }
 import ./section { Section }
-import ./strength { Assessment, Bending, Percent }
+import ./strength { Assessment, Bending, Percent, greatest_printed_loss, is_greatest }
 import ./survey { Survey }
 
 pub type Limit = Percent where 0.1 <= it <= 100
@@ -19,11 +19,6 @@ pub table Verdict | words: Str {
 
 // Both losses are as they're printed.
 pub data Judgment { measured: Percent, cautious: Percent, verdict: Verdict }
-
-spec fn is_greatest(loss: Percent, bendings: [Bending]) -> Bool {
-  bendings.any(bending => bending.printed_loss() == loss)
-    and bendings.all(bending => bending.printed_loss() <= loss)
-}
 
 pub fn judge(survey: Survey, assessment: Assessment, criteria: Criteria) -> Judgment {
   claim is_greatest(result.measured, assessment.bendings)
@@ -79,10 +74,4 @@ fn bendings_of(section: Section, assessment: Assessment) -> List<Bending> {
     ..bending,
     modulus: section.modulus(bending.toward),
   })
-}
-
-fn greatest_printed_loss(bendings: [Bending]) -> Percent {
-  claim is_greatest(result, bendings)
-
-  bendings.map(bending => bending.printed_loss()).max() else panic("every direction was tried")
 }

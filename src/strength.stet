@@ -160,3 +160,14 @@ pub fn Assessment.is_even(self) -> Bool {
   limit = @lowest().modulus * (1 + even_share)
   @bendings.all(bending => bending.modulus <= limit)
 }
+
+pub spec fn is_greatest(loss: Percent, bendings: [Bending]) -> Bool {
+  bendings.any(bending => bending.printed_loss() == loss)
+    and bendings.all(bending => bending.printed_loss() <= loss)
+}
+
+pub fn greatest_printed_loss(bendings: [Bending]) -> Percent {
+  claim is_greatest(result, bendings)
+
+  bendings.map(bending => bending.printed_loss()).max() else panic("every direction was tried")
+}
