@@ -1,6 +1,6 @@
 import ./plain_reader { Row, file_of, is_enough }
 import ./report { report }
-import ./trunks { Trunk, every_step, survey_of }
+import ./trunks { Depth, Trunk, every_step, survey_of }
 
 fn under(bark: Bark, text: Str) -> List<Reading> { survey_under(bark, survey_of(text)).readings }
 
@@ -42,16 +42,6 @@ test "the loss is against the smaller outline" {
 test "a drilling that has become a wound is raised if it's sunken" {
   sunken = every_step(45, angle => if angle == 90 { "22 2" } else { "32 8" })
   expect loss_under(2, survey_of(sunken)).loss == 60.5
-}
-
-// Some of these are exactly a generated wall's thickness, or the smallest radius.
-table Depth | bark: Bark {
-  nothing   | 0
-  hair      | 0.0075
-  thin      | 0.15
-  usual     | 1.5
-  thick     | 7.5
-  whole     | 15
 }
 
 test "the loss is the greatest in the report on a file that was subtracted by hand" (

@@ -1,4 +1,5 @@
 // Judges a trunk against the arborist's own limit, by its loss as measured and its cautious loss.
+import ./bark { UnderBark }
 import ./reading { Tolerance }
 import ./section { Section }
 import ./strength { Assessment, Bending, Percent, greatest_printed_loss, is_greatest }
@@ -20,10 +21,17 @@ pub table Verdict | words: Str {
 // Both losses are as they're printed.
 pub data Judgment { measured: Percent, cautious: Percent, verdict: Verdict }
 
-pub fn judge(survey: Survey, assessment: Assessment, criteria: Criteria) -> Judgment {
+pub fn judge(
+  survey: Survey,
+  assessment: Assessment,
+  criteria: Criteria,
+  under_bark: UnderBark? = none,
+) -> Judgment {
+  spec as_written =
+    max(result.measured, loss_of_cautious_section(survey, assessment, criteria.tolerance))
   claim is_greatest(result.measured, assessment.bendings)
   claim result.cautious
-    == max(result.measured, loss_of_cautious_section(survey, assessment, criteria.tolerance))
+    == if under_bark is some(inner) { max(as_written, inner.loss) } else { as_written }
   claim (result.verdict == :over) == (result.measured >= criteria.limit)
   claim (result.verdict == :under) == (result.cautious < criteria.limit)
 
@@ -33,10 +41,16 @@ pub fn judge(survey: Survey, assessment: Assessment, criteria: Criteria) -> Judg
     if bending.printed_loss() >= criteria.limit { result.verdict != :under }
   }
 
+  // Nor than the loss under the bark, which is in the same report.
+  claim if under_bark is some(inner) {
+    inner.loss <= result.cautious and (inner.loss < criteria.limit or result.verdict != :under)
+  }
+
   measured = greatest_printed_loss(assessment.bendings)
 
   // Less wood can have a higher modulus, if what's gone was the farthest.
-  cautious = max(measured, loss_of_cautious_section(survey, assessment, criteria.tolerance))
+  var cautious = max(measured, loss_of_cautious_section(survey, assessment, criteria.tolerance))
+  if under_bark is some(inner) { cautious = max(cautious, inner.loss) }
   verdict: Verdict = if measured >= criteria.limit {
     :over
   } else if cautious < criteria.limit {

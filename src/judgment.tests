@@ -21,6 +21,20 @@ test "a loss that's rounded up to the limit has reached it" {
   expect judgment_of(every_step(60, _ => "30 6"), 41).verdict == :over
 }
 
+test "the cautious loss is raised to the loss under the bark, which alone is never over the limit" {
+  survey = survey_of(every_step(60, _ => "30 9"))
+  (criteria, cautious, verdict) = each(
+    (Criteria { limit: 24 }, Percent(31.6), Verdict.over),
+    (Criteria { limit: 24.1 }, Percent(31.6), Verdict.undecided),
+    (Criteria { limit: 31.6 }, Percent(31.6), Verdict.undecided),
+    (Criteria { limit: 31.7 }, Percent(31.6), Verdict.under),
+    (Criteria { limit: 31.7, tolerance: 3 }, Percent(41), Verdict.undecided),
+  )
+
+  expect judge(survey, assess(survey), criteria, UnderBark { bark: 2, loss: 31.6 })
+    == Judgment { measured: 24, cautious, verdict }
+}
+
 test "with no wood left, the cautious loss is 100%, which is under no limit" {
   expect judgment_of(every_step(60, _ => "30 9"), 100, 9)
     == Judgment { measured: 24, cautious: 100, verdict: :undecided }

@@ -1,5 +1,6 @@
 // Words the results for the arborist.
 import unicode
+import ./bark { UnderBark }
 import ./doubt { where_to_drill }
 import ./judgment { Criteria, Judgment, judge }
 import ./radii { radii_of }
@@ -24,13 +25,26 @@ spec fn shows_judgment(text: Str, judgment: Judgment) -> Bool {
   ) and text.contains("Verdict            {judgment.verdict.words}\n")
 }
 
-pub fn report(survey: Survey, criteria: Criteria? = none) -> Text {
+spec fn shows_under_bark(text: Str, inner: UnderBark) -> Bool {
+  text.contains(
+    "Under the bark     greatest loss {inner.loss}%, with {exact(inner.bark)} taken off\n"
+  )
+}
+
+pub fn report(survey: Survey, criteria: Criteria? = none, under_bark: UnderBark? = none) -> Text {
   claim shows_lowest_modulus(result, assess(survey).bendings)
-  claim if criteria is some(given) { shows_judgment(result, judge(survey, assess(survey), given)) }
+  claim if criteria is some(given) {
+    shows_judgment(result, judge(survey, assess(survey), given, under_bark))
+  }
+
+  claim if under_bark is some(inner) { shows_under_bark(result, inner) }
 
   assessment = assess(survey)
-  var opening = headline(assessment)
-  if criteria is some(given) { opening.add("\n{against_limit(survey, assessment, given)}") }
+  var opening = headline(assessment, under_bark)
+  if criteria is some(given) {
+    opening.add("\n{against_limit(survey, assessment, given, under_bark)}")
+  }
+
   [
     opening,
     details(survey, assessment),
@@ -43,8 +57,9 @@ pub fn report(survey: Survey, criteria: Criteria? = none) -> Text {
 const footnote: Text =
   "Angles are clockwise from north. Lengths are in the file's unit, and moduli in its cube.\n"
 
-fn headline(assessment: Assessment) -> Text {
+fn headline(assessment: Assessment, under_bark: UnderBark?) -> Text {
   claim shows_lowest_modulus(result, assessment.bendings)
+  claim if under_bark is some(inner) { shows_under_bark(result, inner) }
 
   weakest = assessment.weakest()
   greatest = assessment.greatest_loss()
@@ -65,8 +80,13 @@ fn headline(assessment: Assessment) -> Text {
     text.add("Greatest loss      {loss(greatest)}, bending toward {both_ways(greatest.toward)}\n")
   }
 
-  shown = [weakest] + table_bendings(assessment)
-  if shown.any(bending => bending.printed_loss() < 0) {
+  var shown = ([weakest] + table_bendings(assessment)).map(bending => bending.printed_loss())
+  if under_bark is some(inner) {
+    text.add("Under the bark     greatest loss {inner.loss}%, with {exact(inner.bark)} taken off\n")
+    shown.push(inner.loss)
+  }
+
+  if shown.any(lost => lost < 0) {
     text.add(
       "Caution            a loss is below zero because the farthest wood is now nearer the axis.\n"
     )
@@ -76,10 +96,15 @@ fn headline(assessment: Assessment) -> Text {
   text
 }
 
-fn against_limit(survey: Survey, assessment: Assessment, criteria: Criteria) -> Text {
-  claim shows_judgment(result, judge(survey, assessment, criteria))
+fn against_limit(
+  survey: Survey,
+  assessment: Assessment,
+  criteria: Criteria,
+  under_bark: UnderBark?,
+) -> Text {
+  claim shows_judgment(result, judge(survey, assessment, criteria, under_bark))
 
-  judgment = judge(survey, assessment, criteria)
+  judgment = judge(survey, assessment, criteria, under_bark)
   limit = exact(criteria.limit)
   var text = "Limit              {limit}%, with a tolerance of {exact(criteria.tolerance)}\n"
   text.add("Cautious loss      {judgment.cautious}%, against {judgment.measured}% as measured\n")

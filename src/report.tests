@@ -1,6 +1,7 @@
+import ./bark { loss_under }
 import ./plain_reader { file_of }
 import ./polygon_model { Shape }
-import ./trunks { Overread, Trunk, every_step, survey_of }
+import ./trunks { Depth, Overread, Trunk, every_step, survey_of }
 
 fn lines_of(text: Str) -> List<Text> { report(survey_of(text)).lines().map(line => Text(line)) }
 
@@ -352,4 +353,43 @@ test "no loss in the report is above the cautious one, or reaches a limit that i
   expect text.contains("under the limit") == (cautious < F64(limit))
   expect text.contains("Drill next") == text.contains("undecided")
   expect not text.replace("made the tree safer", "").contains("safe")
+}
+
+test "the loss under the bark comes ahead of a caution" {
+  survey = survey_of("0 34 34\n60 36 12\n120 35 35\n180 36 26\n240 34 34\n300 36 36")
+  expect report(survey, under_bark: UnderBark { bark: 1.50, loss: 5 }) == report(survey)
+    .replace("\nCaution ", "\nUnder the bark     greatest loss 5.0%, with 1.5 taken off\nCaution ")
+}
+
+// Six ridges are the farthest wood, and they're all bark.
+test "a loss that's below zero only under the bark comes with a caution" {
+  var text = ""
+  for at in 0..360 by 60 { text.add("{at} 30 30\n{at + 1} 45 1\n{at + 2} 30 30\n") }
+  survey = survey_of(text)
+  inner = loss_under(2, survey)
+  expect inner.loss < 0 and not report(survey).contains("Caution")
+  expect report(survey, under_bark: inner).contains("{inner.loss}%, with 2 taken off\nCaution ")
+}
+
+test "the loss under the bark is never above the cautious one, or at a limit that it's under" (
+  trunk: Trunk,
+  depth: Depth,
+  margin: Tenths,
+) {
+  set_time_limit(120s)
+  survey = survey_of(file_of(trunk.rows()))
+  inner = loss_under(depth.bark, survey) catch _ { return }
+  criteria = Criteria { limit: (inner.loss + strength.Percent.units(margin)).clamp(0.1, 100) }
+  text = report(survey, criteria, inner)
+  lines = text.lines().map(line => Text(line))
+  some([lost, _]) = numbers_after("Under the bark", lines) else panic("there's a loss and a length")
+  some([cautious, _]) = numbers_after("Cautious loss", lines) else panic("there are two losses")
+  expect cautious >= lost
+  expect lost < F64(criteria.limit) or not text.contains("under the limit")
+
+  // Unless those rules call for it, the limit's paragraph and all that follows are as without bark.
+  plain = report(survey, criteria)
+  some([as_written, _]) = numbers_after("Cautious loss", plain.lines().map(line => Text(line)))
+    else panic("there are two losses")
+  expect (text.cut_text("\nLimit").1 == plain.cut_text("\nLimit").1) == (lost <= as_written)
 }

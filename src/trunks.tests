@@ -1,6 +1,6 @@
 // Trunks for the other tests to use.
 import ./plain_reader { Row, file_of }
-import ./reading { Tolerance, parse_all }
+import ./reading { Bark, Tolerance, parse_all }
 import ./survey { Survey }
 
 pub fn survey_of(text: Str) -> Survey { Survey.of(parse_all(text)) }
@@ -53,6 +53,16 @@ pub table Overread | tolerance: Tolerance {
   little           | 0.5
   much             | 7.5
   everything       | 1_000_000
+}
+
+// Some of these are exactly a generated wall's thickness, or the smallest radius.
+pub table Depth | bark: Bark {
+  nothing       | 0
+  hair          | 0.0075
+  thin          | 0.15
+  usual         | 1.5
+  thick         | 7.5
+  whole         | 15
 }
 
 // Readings that are always accepted: the first is sound, and a wound keeps a radius that's needed.
