@@ -87,6 +87,8 @@ test "a missing file, a missing operand and help" with scenarios {
     expect run_command("--help").stdout.contains("ANGLE RADIUS THICKNESS")
     expect run_command("--help").stdout.contains("--limit PERCENT")
     expect run_command("--help").stdout.contains("--tolerance LENGTH")
+    expect run_command("--help").stdout.contains("--bark LENGTH")
+    expect run_command("--help").stdout.contains("only for numbers that include the bark")
   })
 }
 
@@ -137,6 +139,13 @@ test "so is a wrong tolerance" with scenarios {
   )
 }
 
+test "so is a wrong bark" with scenarios {
+  expect_wrong_option(
+    "--bark {each("-1", "-0.000001", "1000000.000001", "2cm", "1,5", "nan", "inf", "1e99")}",
+    "--bark: must be a number from 0 to 1000000",
+  )
+}
+
 test "so is an option that's alone, repeated or without its value" with scenarios {
   (options, reason) = each(
     ("--tolerance 1", "--tolerance needs --limit"),
@@ -144,6 +153,10 @@ test "so is an option that's alone, repeated or without its value" with scenario
     ("--limit 20 --limit 90", "--limit was given twice"),
     ("--limit", "--limit: must be a number from 0.1 to 100, in whole tenths"),
     ("--limit 20 --tolerance", "--tolerance: must be a number from 0 to 1000000"),
+    ("--bark 2 --tolerance 1", "--tolerance needs --limit"),
+    ("--bark 2 --limit 20 --bark 2", "--bark was given twice"),
+    ("--bark", "--bark: must be a number from 0 to 1000000"),
+    ("--bark=", "--bark: must be a number from 0 to 1000000"),
   )
 
   expect_wrong_option(options, reason)
@@ -153,6 +166,74 @@ test "a limit doesn't change a refusal" with scenarios {
   with_tool(() => {
     input = every_step(90, _ => "30 30")
     result = run_command("--limit 33 -", input: input)
+    expect result.exit_code == 1 and result == run_command("-", input: input)
+  })
+}
+
+test "a bark adds one line at the end of the first paragraph" with scenarios {
+  wide_tube = every_step(60, _ => "30 9")
+  half_solid = "0 30 30\n60 32 32\n120 31 9\n180  open\n240 29 7\n300 30 30\n"
+  (input, others, length, line) = each(
+    (wide_tube, "", "2", "31.6%, with 2"),
+    (wide_tube, "", "0", "24.0%, with 0"),
+    (wide_tube, "", "0.0000005", "24.0%, with 0.000001"),
+    (half_solid, "", "1.50", "56.7%, with 1.5"),
+    (oak.utf8_lossy(), "", "0", "56.5%, with 0"),
+    (oak.utf8_lossy(), "", "2", "66.3%, with 2"),
+    (oak.utf8_lossy(), "", "4", "79.6%, with 4"),
+    (oak.utf8_lossy(), "--limit 65 --tolerance 0.5", "1", "61.1%, with 1"),
+  )
+
+  with_tool(() => {
+    (first, some(rest)) =
+      run_command("{others} -", input: input).stdout.cut_text("\n\n") else panic("there's a report")
+    stdout = "{first}\nUnder the bark     greatest loss {line} taken off\n\n{rest}"
+    expect run_command("{others} --bark {length} -", input: input)
+      == CommandResult { exit_code: 0, stdout }
+    expect run_command("--bark {length} {others} -", input: input).stdout == stdout
+  })
+}
+
+test "a trunk isn't under the limit if its loss under the bark reaches it" with scenarios {
+  with_tool(() => {
+    expect run_command("--limit 50 tube").stdout.contains("under the limit")
+    expect run_command("--limit 50 --bark 3 tube").stdout.contains(
+      "Under the bark     greatest loss 62.4%, with 3 taken off\n\n"
+        + "Limit              50%, with a tolerance of 0\n"
+        + "Cautious loss      62.4%, against 41.0% as measured\n"
+        + "Verdict            undecided\n"
+        + "Drill next         no gap stands out\n\n"
+    )
+  })
+}
+
+test "a trunk that's refused only under the bark gets no report" with scenarios {
+  lopsided = every_step(60, angle => if angle == 180 { "11 8" } else { "40 20" })
+  (input, length, reason) = each(
+    (
+      every_step(60, _ => "40 12"),
+      "12",
+      "every reading is an open wound, so there's no sound wood to assess",
+    ),
+    (
+      lopsided,
+      "2",
+      "the radius of 38 on line 1 is more than 4 times the 9 on line 4: check both for a slipped decimal point",
+    ),
+    (lopsided, "11", "nothing is left of the radius of 11 on line 4"),
+    (lopsided, "1000000", "nothing is left of the radius of 40 on line 1"),
+  )
+
+  with_tool(() => {
+    expect run_command("--bark {length} -", input: input)
+      == refused("under the bark, with {length} taken off, {reason}")
+  })
+}
+
+test "a file's own refusal comes before any under the bark" with scenarios {
+  input = tube + each("30 30 31", "60 open", "30 121 6")
+  with_tool(() => {
+    result = run_command("--bark {each(1, 6, 30)} -", input: input)
     expect result.exit_code == 1 and result == run_command("-", input: input)
   })
 }

@@ -245,5 +245,7 @@ fn parse_thickness(field: Str) -> Length {
 
 pub fn parse_tolerance(text: Str) -> Tolerance? { Tolerance.of(try parse_number<Length>(text)) }
 
+pub fn parse_bark(text: Str) -> Bark? { Bark.of(try parse_number<Length>(text)) }
+
 // Rounds away extra places, such as a spreadsheet writes for 360 / 7.
 fn parse_number<D: Decimal>(field: Str) -> D? { D.from_float(try field.to_float(), :half_up) }

@@ -1,4 +1,5 @@
 // Tells the arborist why there's no figure, and what to do about it.
+import ./bark { AllBark }
 import ./reading { BadLine, Degrees, Length }
 import ./report { exact }
 import ./survey { Flaw, Gap, Radius, max_gap, max_outline_gap, max_radius_ratio, min_gap }
@@ -14,6 +15,10 @@ pub fn of_survey(flaw: Flaw) -> Text {
     :unknown_outline(gap) => "too sparse: no radius was given in {stretch(gap)}: add one to a wound, so that radii are at most {exact(max_outline_gap)}° apart"
     :out_of_proportion(smallest, largest) => "the radius of {written(largest)} is more than {max_radius_ratio} times the {written(smallest)}: check both for a slipped decimal point"
   }
+}
+
+pub fn of_all_bark(all_bark: AllBark) -> Text {
+  "nothing is left of the radius of {written(all_bark.radius)}"
 }
 
 fn stretch(gap: Gap) -> Text {

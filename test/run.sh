@@ -46,6 +46,17 @@ expect_text out 'Drill next         no gap stands out'
 expect_exit 0 "$PROGRAM" --limit 50 sunken
 expect_text out 'Verdict            at or over the limit'
 
+expect_exit 0 "$PROGRAM" --bark 3 --limit 50 largest
+expect_text out 'Under the bark     greatest loss 62.4%, with 3 taken off'
+expect_text out 'Verdict            undecided'
+
+expect_exit 0 "$PROGRAM" --bark 3 sunken
+expect_text out 'Under the bark     greatest loss 100.0%, with 3 taken off'
+
+expect_exit 1 "$PROGRAM" --bark 6 largest
+expect_text err 'under the bark'
+test ! -s out
+
 expect_exit 2 "$PROGRAM" --limit tube
 expect_text err '--limit'
 
