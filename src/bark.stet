@@ -41,7 +41,18 @@ pub fn loss_under(bark: Bark, survey: Survey) -> UnderBark {
 }
 
 // The trunk under the bark has to pass the same checks as any file.
-fn survey_under(bark: Bark, survey: Survey) -> Survey { Survey.of(peel_all(survey.readings, bark)) }
+fn survey_under(bark: Bark, survey: Survey) -> Survey {
+  claim succeeds == (peel_all(survey.readings, bark) returns left and Survey.of(left) returns _)
+
+  // It has each of the written readings with the bark taken off, and no others.
+  claim if succeeds {
+    result.readings.size == survey.readings.size and every written in survey.readings {
+      result.readings.any(inner => is_peeled(inner, written, bark))
+    }
+  }
+
+  Survey.of(peel_all(survey.readings, bark))
+}
 
 fn peel_all(readings: [Reading], bark: Bark) -> List<Reading> {
   claim fails == readings.any(written => is_all_bark(written, bark))
