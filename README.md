@@ -70,6 +70,25 @@ Two mistakes can't be noticed, and either can give a reassuring figure:
 The figure is about the section's shape alone. It says nothing of wind load, the wood's quality, or
 a thin wall's buckling or splitting, so it isn't a verdict that a tree is safe.
 
+## The loss under the bark
+
+Bark carries no load. If your radii and your drill's depths both start at the outside of it, give
+its thickness as `--bark LENGTH`, in the file's unit: 0 to 1,000,000, rounded to six places. **It's
+only for numbers that include the bark.** If yours start at the wood, it would come off twice.
+
+With `--bark 2`, the oak's first paragraph ends with this, ahead of any caution:
+
+    Under the bark     greatest loss 66.3%, with 2 taken off
+
+That length comes off every written radius, a wound's too, and off every thickness. A drilling
+that's left with 0 or less is an open wound. From there it's worked out as a file with those numbers
+would be, against its own smaller outline if solid, and the line gives its greatest loss in any
+direction. The other figures, the table and the sketch are from your readings as written, except
+that the cautious loss, below, is never less than this one.
+
+If the file is accepted but the trunk under the bark would be refused, such as for having no sound
+wood or a radius of 0 or less, it exits with 1 and no report, and the reason says "under the bark".
+
 ## Judging a trunk against your limit
 
 Even blending flatters an off-center cavity: one that has really lost 54% can give 46% from six
@@ -97,6 +116,10 @@ The cautious section has the same outline. In each gap between neighboring readi
 The loss "as measured" is the greatest in any direction, so it can be above the first line's. The
 cautious loss is the cautious section's greatest, about its own balance point and against the same
 solid outline, or the loss as measured if that's greater. With no wood left it's 100.0%.
+
+With `--bark`, the cautious loss is the loss under the bark if that's greater still, so you're never
+told "under the limit" when that loss reaches it. The loss as measured, the cautious section and the
+doubts still count the bark as wood. To thin the cautious walls by it too, add it to the tolerance.
 
 **The cautious loss is no guarantee,** since a thinner spot can hide between two drillings.
 
@@ -144,12 +167,18 @@ Proved, for any run that doesn't crash:
   a measured wall, and is no thicker at either end, so it has no wood where the measured section has
   none. Its wood lies within those walls' angles. As above, how deep it lies and that none is left
   out are only tested.
+- The trunk under the bark has each written reading with the bark taken off, as above, and no
+  others. It's refused exactly when a radius is left with 0 or less, or those readings would be
+  refused as a set. Its loss is the greatest of its rounded losses, by the same calculation as any
+  file's. With a bark, the report prints that loss, and without one it's given none. That the rest
+  of the report stays the same, and where the line stands, are only tested.
 - The loss as measured is the greatest of the rounded losses in the directions that were tried. The
-  cautious loss is the greater of that and the cautious section's, which is 100% with no wood. So
-  it's never below any direction's loss.
-- The verdict follows from those two and the limit, as above. It's never "under the limit" if any
-  direction's loss reaches the limit. The report prints those two losses and that verdict. Rounding
-  a loss, and that the report's other lines print those same rounded losses, are only tested.
+  cautious loss is the greatest of that, any loss under the bark, and the cautious section's, which
+  is 100% with no wood. So it's never below any direction's loss, or the loss under the bark.
+- The verdict follows from the loss as measured, the cautious loss and the limit, as above. It's
+  never "under the limit" if any direction's loss, or the loss under the bark, reaches the limit.
+  The report prints the loss as measured, the cautious loss and that verdict. Rounding a loss, and
+  that the report's other lines print those same rounded losses, are only tested.
 - Of the doubts that were found, the places to drill are the three greatest above 0.00, or all if
   there are fewer, in the order above. Finding each gap's doubt and middle, passing over narrow gaps
   and printing the line are only tested.
@@ -170,6 +199,8 @@ command doesn't crash.
   directions, axis, moduli, area, balance point and table are checked against that model too, as are
   the cautious section, its loss and each gap's doubt.
   Thick-walled trunks are also compared, to 5%, with a model that counts cells on a grid.
+- On generated trunks, the loss under the bark is the greatest in the report on a file that has had
+  the bark subtracted.
 - On generated trunks, the outline never dips inside the even change between two drillings.
 - Turning a trunk, changing the unit and reordering the lines move the loss, and the cautious loss,
   by at most 0.1 of a point.

@@ -321,3 +321,11 @@ test "the oak is judged as README.md shows" with scenarios {
     expect run_command("{options} oak.txt").stdout.contains("\n\n{readme_block("Limit")}Readings")
   })
 }
+
+test "the oak's loss under the bark is as README.md shows" with scenarios {
+  with_tool(() => {
+    expect readme.contains("With `--bark 2`, the oak's first paragraph")
+    write_file("oak.txt", oak)
+    expect run_command("--bark 2 oak.txt").stdout.contains("\n{readme_block("Under the")}Readings")
+  })
+}
