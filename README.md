@@ -137,59 +137,62 @@ wide or with a doubt of 0.00 are passed over. If none is left, it says `no gap s
 
 ## What's proved, and what's tested
 
+The proofs cover which readings are accepted, where there's wood, and how a direction and a verdict
+are chosen. **That the figures themselves are right is only tested.**
+
 Proved, for any run that doesn't crash:
 
-- Every line that isn't blank, a comment or the header gives a reading, or the file is refused for a
-  line that's at fault. A file with two headers is always refused. A line is accepted exactly when
-  its fields are possible, and its reading has the numbers that were written. Reading the whole
-  file, finding where its lines end, and turning digits into a number are only tested.
-- A set of readings is accepted exactly when it meets the spacing limits, has some sound wood, and
-  has no radius more than 4 times another. Accepting it drops or changes no reading. The report is
-  made from the readings that were read and accepted.
-- There's no wall anywhere in a wound's width, which is from halfway to one neighbor to halfway to
-  the other. Walls of the drilled thicknesses fill the rest of the way around, and never overlap.
-  Each wound's marked angle is inside one of the openings that are found for the report. Where an
-  opening starts and ends is only tested.
-- A wound's radius is raised exactly when it's below the even change between the nearest drillings,
-  and just to that, rounded up at the twelfth place. Every other radius is used as it's written.
-  Joining those radii into an outline is only tested.
-- All the wood that goes into the area, the balance point and the moments, or that can count as the
-  farthest, lies within a wall's angles, to a billionth of a degree. That none is left out, how deep
-  it lies, turning an angle into a position, and the formulas themselves are only tested.
-- Every tenth of a degree is tried, and its two moduli are the ones computed for the sound wood and
-  for the solid outline at that angle.
-- The first number on the "Section modulus" line is the lowest of those moduli for the sound wood,
-  with no allowance. Rounding it for print is only tested.
-- The direction that's picked has the lowest of those moduli, or is within 0.001% of it and has lost
-  more. But if all of them are within 0.05%, which the report calls "any", it's the one that has lost
-  the most. Directions between the steps are only tested.
-- The cautious section has just the walls that the three rules above give it. Each has the angles of
-  a measured wall, and is no thicker at either end, so it has no wood where the measured section has
-  none. Its wood lies within those walls' angles. As above, how deep it lies and that none is left
-  out are only tested.
-- The trunk under the bark has each written reading with the bark taken off, as above, and no
-  others. It's refused exactly when a radius is left with 0 or less, or those readings would be
-  refused as a set. Its loss is the greatest of its rounded losses, by the same calculation as any
-  file's. With a bark, the report prints that loss, and without one it's given none. That the rest
-  of the report stays the same, and where the line stands, are only tested.
-- The loss as measured is the greatest of the rounded losses in the directions that were tried. The
-  cautious loss is the greatest of that, any loss under the bark, and the cautious section's, which
-  is 100% with no wood. So it's never below any direction's loss, or the loss under the bark.
-- The verdict follows from the loss as measured, the cautious loss and the limit, as above. It's
-  never "under the limit" if any direction's loss, or the loss under the bark, reaches the limit.
-  The report prints the loss as measured, the cautious loss and that verdict. Rounding a loss, and
-  that the report's other lines print those same rounded losses, are only tested.
-- Of the doubts that were found, the places to drill are the three greatest above 0.00, or all if
-  there are fewer, in the order above. Finding each gap's doubt and middle, passing over narrow gaps
-  and printing the line are only tested.
+- **Lines.** Every line that isn't blank, a comment or the header gives a reading with the numbers
+  that were written, or the file is refused. A line is refused exactly when it isn't a possible
+  reading, or is a second header.
+- **Readings.** They're accepted exactly when they meet the spacing limits, have some sound wood,
+  and have no radius more than 4 times another. The report is made from them, with none dropped or
+  changed.
+- **Wounds.** There's no wall in a wound, from halfway to one neighbor to halfway to the other.
+  Walls of the drilled thicknesses fill the rest of the way around, and never overlap. No wood is
+  counted outside those walls' angles, to a billionth of a degree. Each wound's marked angle is in
+  one of the open stretches that are found for the report.
+- **Radii.** A wound's radius is raised exactly when it's below the even change between the nearest
+  drillings, and just to that. Every other radius is used as it's written.
+- **Directions.** Every tenth of a degree is tried, for both the sound wood and the solid outline.
+  The "Section modulus" line begins with the sound wood's lowest modulus in those directions.
+- **The weakest direction** has that lowest modulus, or is within 0.001% of it and has lost more. If
+  all directions are within 0.05%, which the report calls "any", it's the one that has lost the
+  most.
+- **The cautious section** has just the walls that its three rules give it. Each lies along a
+  measured wall and is no thicker, and no wood is counted outside their angles.
+- **Under the bark,** the trunk has your readings with the bark taken off, and no others. It's
+  refused exactly when a radius is left with 0 or less, or those readings break the rule for
+  readings above. Otherwise the report has its greatest loss, worked out as any file's is. Without a
+  bark, no such loss is used.
+- **The loss as measured** is the greatest in the directions that were tried. **The cautious loss**
+  is the greatest of that, any loss under the bark, and the cautious section's loss.
+- **The verdict** follows from those two losses and your limit, as above. It's never "under the
+  limit" if the loss in a direction that was tried, or under the bark, reaches the limit. The report
+  has both losses and that verdict.
+- **The places to drill** are the three greatest of the doubts that were found, in the order above.
+  A doubt of 0.00 is never listed, so there may be fewer.
 
 Checked at run time: every modulus is a positive, finite number, and no wood is placed past the
 center. If either failed, the command would crash and give no figure.
 
-Only tested: reading the options, the outline, the geometry, the percentage lost, which directions
-count as ties, that the report prints the direction and the other figures that were picked, which
-radii and lines a refusal names, the wording of the report and of refusals, the sketch, and that the
-command doesn't crash.
+Only tested, though the rules above rely on much of it:
+
+- **Input:** reading the options and the whole file, finding where its lines end, and turning digits
+  into a number.
+- **Shape:** joining the radii into an outline, turning an angle into a position, how deep the wood
+  lies, and that none of it is left out.
+- **Figures:** the formulas for the area, the balance point, the modulus and the percentage lost,
+  and their rounding. Also directions between the steps, which directions count as ties, each gap's
+  doubt and middle, and passing over narrow gaps.
+- **Output:** every figure and line that isn't named above, including "Strength lost", the direction
+  as it's printed, where a wound starts and ends, "Drill next", the table and the sketch. Also the
+  order of the lines, that `--bark` leaves the rest of them alone, and which radii and lines are
+  named when a set of readings is refused.
+- **Wording:** all of it, including that each verdict is printed with its own words.
+- **The command:** that it writes the report out, gives the right exit code, and doesn't crash.
+
+The tests include these:
 
 - The figures are compared with textbook formulas for tubes, arcs, a half disk, an ellipse and an
   off-center cavity.
