@@ -207,6 +207,35 @@ test "a trunk isn't under the limit if its loss under the bark reaches it" with 
   })
 }
 
+test "the verdict doesn't count bark as wood" with scenarios {
+  (input, options, losses, verdict) = each(
+    (
+      oak.utf8_lossy(),
+      "--bark 2 --limit 70",
+      "76.8%, against 66.3%",
+      "undecided\nDrill next         at 175.0°, 222.5°, 20.0°",
+    ),
+    (
+      oak.utf8_lossy(),
+      "--limit 65 --tolerance 0.5 --bark 1",
+      "74.5%, against 61.1%",
+      "undecided\nDrill next         at 175.0°, 222.5°, 20.0°",
+    ),
+    (Text(tube), "--bark 3 --limit 50", "62.4%, against 62.4%", "at or over the limit"),
+    (
+      Text("0 24 2\n60 38 38\n120 27 27\n180 28 26\n240 28 28\n300 38 38\n"),
+      "--bark 2 --tolerance 2 --limit 65",
+      "71.6%, against 41.1%",
+      "undecided\nDrill next         at 30.0°, 330.0°, 210.0°",
+    ),
+  )
+
+  with_tool(() => {
+    expect run_command("{options} -", input: input).stdout
+      .contains("Cautious loss      {losses} as measured\nVerdict            {verdict}\n\n")
+  })
+}
+
 test "a trunk that's refused only under the bark gets no report" with scenarios {
   lopsided = every_step(60, angle => if angle == 180 { "11 8" } else { "40 20" })
   (input, length, reason) = each(
