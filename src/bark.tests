@@ -50,12 +50,7 @@ test "the loss is the greatest in the report on a file that was subtracted by ha
 ) {
   set_time_limit(120s)
   survey = survey_of(file_of(trunk.rows()))
-  by_hand = trunk.rows().map(row => Row {
-    ..row,
-    radius: row.radius.map(radius => (radius - F64(depth.bark)).round_to(6)),
-    thickness: max(row.thickness - F64(depth.bark), 0).round_to(6),
-  })
-
+  by_hand = trunk.rows_under(depth.bark)
   if by_hand.any(row => row.radius is some(radius) and radius <= 0) {
     expect loss_under(depth.bark, survey) fails AllBark { .. }
   } else if not is_enough(by_hand) {

@@ -393,3 +393,40 @@ test "the loss under the bark is never above the cautious one, or at a limit tha
     else panic("there are two losses")
   expect (text.cut_text("\nLimit").1 == plain.cut_text("\nLimit").1) == (lost <= as_written)
 }
+
+// The cautious loss, and the loss as measured.
+fn losses_in(text: Str) -> (F64, F64) {
+  some([cautious, measured]) = numbers_after("Cautious loss", text.lines().map(line => Text(line)))
+    else panic("there are two losses")
+  (cautious, measured)
+}
+
+fn advice_in(text: Str) -> Text? {
+  Text(try text.lines().first_where(line => line.starts_with("Drill next")))
+}
+
+test "with a bark, the judgment is the worse of those without it and with it subtracted by hand" (
+  trunk: Trunk,
+  depth: Depth,
+  overread: Overread,
+  limit: judgment.Limit,
+) {
+  set_time_limit(120s)
+  survey = survey_of(file_of(trunk.rows()))
+  inner = loss_under(depth.bark, survey) catch _ { return }
+  criteria = Criteria { limit, tolerance: overread.tolerance }
+  text = report(survey, criteria, inner)
+  plain = report(survey, criteria)
+  by_hand = report(survey_of(file_of(trunk.rows_under(depth.bark))), criteria)
+  expect losses_in(text).0 == max(losses_in(plain).0, losses_in(by_hand).0)
+  expect losses_in(text).1 == max(losses_in(plain).1, losses_in(by_hand).1)
+
+  (over, under) = ("at or over the limit", "under the limit")
+  expect text.contains(over) == (plain.contains(over) or by_hand.contains(over))
+  expect text.contains(under) == (plain.contains(under) and by_hand.contains(under))
+  if text.contains("undecided") and by_hand.contains("undecided") {
+    expect advice_in(text) == advice_in(by_hand)
+  }
+
+  expect text.cut_text("\nReadings").1 == plain.cut_text("\nReadings").1
+}

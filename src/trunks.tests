@@ -94,6 +94,15 @@ pub fn Trunk.rows(self) -> List<Row> {
   rows
 }
 
+// The rows with the bark subtracted by hand.
+pub fn Trunk.rows_under(self, bark: Bark) -> List<Row> {
+  @rows().map(row => Row {
+    ..row,
+    radius: row.radius.map(radius => (radius - F64(bark)).round_to(6)),
+    thickness: max(row.thickness - F64(bark), 0).round_to(6),
+  })
+}
+
 test "a generated trunk is accepted, even if a step would end just short of a whole turn" {
   steps: List<Step> = [
     :widest,
