@@ -2,11 +2,7 @@
 
 ## Open questions about the spec
 
-- Should the loss under the bark count toward the limit? The ticket for `--bark` keeps the figures
-  from the readings as written, but rules 9 and 10 cover every loss in the report. So the cautious
-  loss is raised to the loss under the bark if that's greater, which can turn "under the limit" into
-  "undecided". It never gives "at or over the limit", which still goes by the loss as measured. The
-  cautious section itself keeps its bark, unless the tolerance includes it.
+None.
 
 ## Rules that must always hold
 
@@ -35,6 +31,8 @@
 12. The report never calls a tree safe.
 13. The loss under the bark is the greatest loss that I'd get by subtracting the bark by hand.
 14. Without `--bark`, no allowance for bark is made in any answer.
+15. With `--bark`, the verdict is never more reassuring than without it, or than if I'd subtracted
+    the bark by hand.
 
 ## Other rules
 

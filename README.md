@@ -84,7 +84,7 @@ That length comes off every written radius, a wound's too, and off every thickne
 that's left with 0 or less is an open wound. From there it's worked out as a file with those numbers
 would be, against its own smaller outline if solid, and the line gives its greatest loss in any
 direction. The other figures, the table and the sketch are from your readings as written, except
-that the cautious loss, below, is never less than this one.
+for the paragraph on your limit, below.
 
 If the file is accepted but the trunk under the bark would be refused, such as for having no sound
 wood or a radius of 0 or less, it exits with 1 and no report, and the reason says "under the bark".
@@ -117,9 +117,10 @@ The loss "as measured" is the greatest in any direction, so it can be above the 
 cautious loss is the cautious section's greatest, about its own balance point and against the same
 solid outline, or the loss as measured if that's greater. With no wood left it's 100.0%.
 
-With `--bark`, the cautious loss is the loss under the bark if that's greater still, so you're never
-told "under the limit" when that loss reaches it. The loss as measured, the cautious section and the
-doubts still count the bark as wood. To thin the cautious walls by it too, add it to the tolerance.
+With `--bark`, both losses are also worked out for the trunk under the bark, as for a file with its
+numbers and with the same tolerance, and the report shows the greater of each. So the verdict is
+never more reassuring than without `--bark`, or than if you'd subtracted the bark by hand. "Drill
+next" goes by the trunk under the bark.
 
 **The cautious loss is no guarantee,** since a thinner spot can hide between two drillings.
 
@@ -166,10 +167,12 @@ Proved, for any run that doesn't crash:
   readings above. Otherwise the report has its greatest loss, worked out as any file's is. Without a
   bark, no such loss is used.
 - **The loss as measured** is the greatest in the directions that were tried. **The cautious loss**
-  is the greatest of that, any loss under the bark, and the cautious section's loss.
+  is the greater of that and the cautious section's loss. With a bark, each is the greater of the
+  two trunks'.
 - **The verdict** follows from those two losses and your limit, as above. It's never "under the
-  limit" if the loss in a direction that was tried, or under the bark, reaches the limit. The report
-  has both losses and that verdict.
+  limit" if the loss in a direction that was tried, or under the bark, reaches the limit. With a
+  bark, it's never more reassuring than either trunk's own. The report has both losses and that
+  verdict.
 - **The places to drill** are the three greatest of the doubts that were found, in the order above.
   A doubt of 0.00 is never listed, so there may be fewer.
 

@@ -1,10 +1,17 @@
 // Takes the bark off a trunk whose radii and thicknesses were measured from the outside of it.
 import ./reading { Bark, Drilling, Finding, Length, Reading }
-import ./strength { Percent, assess, greatest_printed_loss, is_greatest }
+import ./strength { Assessment, Percent, assess, greatest_printed_loss, is_greatest }
 import ./survey { Radius, Survey, radii_in }
 
-// The greatest loss in any direction, as it's printed, with this much bark taken off.
-pub data UnderBark { bark: Bark, loss: Percent }
+// The trunk with this much bark taken off.
+pub data UnderBark { bark: Bark, survey: Survey, assessment: Assessment }
+
+// The greatest loss in any direction, as it's printed.
+pub fn UnderBark.loss(self) -> Percent {
+  claim is_greatest(result, @assessment.bendings)
+
+  greatest_printed_loss(@assessment.bendings)
+}
 
 // A radius, as it was written, that the bark leaves nothing of.
 pub data AllBark { radius: Radius }
@@ -29,15 +36,17 @@ spec fn is_peeled(inner: Reading, written: Reading, bark: Bark) -> Bool {
     }
 }
 
-pub fn loss_under(bark: Bark, survey: Survey) -> UnderBark {
+pub fn trunk_under(bark: Bark, survey: Survey) -> UnderBark {
   claim succeeds == (survey_under(bark, survey) returns _)
   claim if succeeds {
     result.bark == bark
       and survey_under(bark, survey) returns inner
-      and is_greatest(result.loss, assess(inner).bendings)
+      and result.survey == inner
+      and identical(result.assessment, assess(inner))
   }
 
-  UnderBark { bark, loss: greatest_printed_loss(assess(survey_under(bark, survey)).bendings) }
+  peeled = survey_under(bark, survey)
+  UnderBark { bark, assessment: assess(peeled), survey: peeled }
 }
 
 // The trunk under the bark has to pass the same checks as any file.

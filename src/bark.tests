@@ -36,12 +36,13 @@ test "a radius that's all bark is refused first, at the first such line in the f
 
 // A tube loses the fourth power of its hollow's share, which is 21 of 28 here.
 test "the loss is against the smaller outline" {
-  expect loss_under(2, survey_of(every_step(60, _ => "30 9"))) == UnderBark { bark: 2, loss: 31.6 }
+  inner = trunk_under(2, survey_of(every_step(60, _ => "30 9")))
+  expect inner.bark == 2 and inner.loss() == 31.6
 }
 
 test "a drilling that has become a wound is raised if it's sunken" {
   sunken = every_step(45, angle => if angle == 90 { "22 2" } else { "32 8" })
-  expect loss_under(2, survey_of(sunken)).loss == 60.5
+  expect trunk_under(2, survey_of(sunken)).loss() == 60.5
 }
 
 test "the loss is the greatest in the report on a file that was subtracted by hand" (
@@ -52,12 +53,12 @@ test "the loss is the greatest in the report on a file that was subtracted by ha
   survey = survey_of(file_of(trunk.rows()))
   by_hand = trunk.rows_under(depth.bark)
   if by_hand.any(row => row.radius is some(radius) and radius <= 0) {
-    expect loss_under(depth.bark, survey) fails AllBark { .. }
+    expect trunk_under(depth.bark, survey) fails AllBark { .. }
   } else if not is_enough(by_hand) {
-    expect loss_under(depth.bark, survey) fails :no_sound_wood | :out_of_proportion(_, _)
+    expect trunk_under(depth.bark, survey) fails :no_sound_wood | :out_of_proportion(_, _)
   } else {
     text = report(survey_of(file_of(by_hand)))
     label = if text.contains("Greatest loss") { "Greatest loss" } else { "Strength lost" }
-    expect text.contains("{label}      {loss_under(depth.bark, survey).loss}%")
+    expect text.contains("{label}      {trunk_under(depth.bark, survey).loss()}%")
   }
 }

@@ -27,11 +27,16 @@ pub fn judge(
   criteria: Criteria,
   under_bark: UnderBark? = none,
 ) -> Judgment {
-  spec as_written =
-    max(result.measured, loss_of_cautious_section(survey, assessment, criteria.tolerance))
-  claim is_greatest(result.measured, assessment.bendings)
-  claim result.cautious
-    == if under_bark is some(inner) { max(as_written, inner.loss) } else { as_written }
+  // Each loss is the greater of the two trunks'.
+  spec written = losses_of(survey, assessment, criteria.tolerance)
+  claim if under_bark is some(inner) {
+    peeled = losses_of(inner.survey, inner.assessment, criteria.tolerance)
+    result.measured == max(written.measured, peeled.measured)
+      and result.cautious == max(written.cautious, peeled.cautious)
+  } else {
+    result.measured == written.measured and result.cautious == written.cautious
+  }
+
   claim (result.verdict == :over) == (result.measured >= criteria.limit)
   claim (result.verdict == :under) == (result.cautious < criteria.limit)
 
@@ -43,14 +48,17 @@ pub fn judge(
 
   // Nor than the loss under the bark, which is in the same report.
   claim if under_bark is some(inner) {
-    inner.loss <= result.cautious and (inner.loss < criteria.limit or result.verdict != :under)
+    inner.loss() <= result.cautious and (inner.loss() < criteria.limit or result.verdict == :over)
   }
 
-  measured = greatest_printed_loss(assessment.bendings)
+  var losses = losses_of(survey, assessment, criteria.tolerance)
+  if under_bark is some(inner) {
+    peeled = losses_of(inner.survey, inner.assessment, criteria.tolerance)
+    losses.measured = max(losses.measured, peeled.measured)
+    losses.cautious = max(losses.cautious, peeled.cautious)
+  }
 
-  // Less wood can have a higher modulus, if what's gone was the farthest.
-  var cautious = max(measured, loss_of_cautious_section(survey, assessment, criteria.tolerance))
-  if under_bark is some(inner) { cautious = max(cautious, inner.loss) }
+  Losses { measured, cautious } = losses
   verdict: Verdict = if measured >= criteria.limit {
     :over
   } else if cautious < criteria.limit {
@@ -60,6 +68,40 @@ pub fn judge(
   }
 
   Judgment { measured, cautious, verdict }
+}
+
+spec fn is_more_reassuring(one: Verdict, other: Verdict) -> Bool {
+  one == :under and other != :under or one == :undecided and other == :over
+}
+
+// Giving the bark is never more reassuring than leaving it out, or than subtracting it by hand.
+pub proof fn bark_never_reassures(
+  survey: Survey,
+  assessment: Assessment,
+  criteria: Criteria,
+  inner: UnderBark,
+) {
+  claim if judge(survey, assessment, criteria, inner) returns given
+      and judge(survey, assessment, criteria) returns left_out
+      and judge(inner.survey, inner.assessment, criteria) returns by_hand {
+    not is_more_reassuring(given.verdict, left_out.verdict)
+      and not is_more_reassuring(given.verdict, by_hand.verdict)
+  }
+}
+
+// One trunk's losses.
+data Losses { measured: Percent, cautious: Percent }
+
+fn losses_of(survey: Survey, assessment: Assessment, tolerance: Tolerance) -> Losses {
+  claim is_greatest(result.measured, assessment.bendings)
+  claim result.cautious
+    == max(result.measured, loss_of_cautious_section(survey, assessment, tolerance))
+
+  measured = greatest_printed_loss(assessment.bendings)
+
+  // Less wood can have a higher modulus, if what's gone was the farthest.
+  cautious = max(measured, loss_of_cautious_section(survey, assessment, tolerance))
+  Losses { measured, cautious }
 }
 
 fn loss_of_cautious_section(

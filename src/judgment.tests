@@ -1,3 +1,4 @@
+import ./bark { trunk_under }
 import ./plain_reader { Row, file_of, rows_in }
 import ./polygon_model { Shape }
 import ./strength { assess }
@@ -21,18 +22,29 @@ test "a loss that's rounded up to the limit has reached it" {
   expect judgment_of(every_step(60, _ => "30 6"), 41).verdict == :over
 }
 
-test "the cautious loss is raised to the loss under the bark, which alone is never over the limit" {
+// Under the bark, the hollow's share is 21 of 28, or 24 of 28 with the tolerance.
+test "the trunk under the bark counts toward both losses" {
   survey = survey_of(every_step(60, _ => "30 9"))
   (criteria, cautious, verdict) = each(
     (Criteria { limit: 24 }, Percent(31.6), Verdict.over),
-    (Criteria { limit: 24.1 }, Percent(31.6), Verdict.undecided),
-    (Criteria { limit: 31.6 }, Percent(31.6), Verdict.undecided),
+    (Criteria { limit: 24.1 }, Percent(31.6), Verdict.over),
+    (Criteria { limit: 31.6 }, Percent(31.6), Verdict.over),
     (Criteria { limit: 31.7 }, Percent(31.6), Verdict.under),
-    (Criteria { limit: 31.7, tolerance: 3 }, Percent(41), Verdict.undecided),
+    (Criteria { limit: 31.7, tolerance: 3 }, Percent(54), Verdict.undecided),
   )
 
-  expect judge(survey, assess(survey), criteria, UnderBark { bark: 2, loss: 31.6 })
-    == Judgment { measured: 24, cautious, verdict }
+  expect judge(survey, assess(survey), criteria, trunk_under(2, survey))
+    == Judgment { measured: 31.6, cautious, verdict }
+}
+
+// Six ridges are the farthest wood, and they're all bark.
+test "the losses as written stand if they're the greater" {
+  var text = ""
+  for at in 0..360 by 60 { text.add("{at} 30 30\n{at + 1} 45 1\n{at + 2} 30 30\n") }
+  survey = survey_of(text)
+  inner = trunk_under(2, survey)
+  expect inner.loss() < judgment_of(text, 50).measured
+  expect judge(survey, assess(survey), Criteria { limit: 50 }, inner) == judgment_of(text, 50)
 }
 
 test "with no wood left, the cautious loss is 100%, which is under no limit" {

@@ -2,7 +2,7 @@
 import cli
 import io
 import system
-import ./bark { AllBark, UnderBark, loss_under }
+import ./bark { AllBark, UnderBark, trunk_under }
 import ./judgment { Criteria, parse_limit }
 import ./reading { BadLine, Bark, parse_all, parse_bark, parse_tolerance }
 import ./refusal
@@ -19,8 +19,8 @@ import ./survey { Flaw, Survey }
 // as its worse end, and a verdict against your limit. The cautious loss is no guarantee.
 //
 // With --bark, the report adds the greatest loss with the bark taken off every radius and
-// thickness. It's only for numbers that include the bark. The cautious loss is never below that
-// loss.
+// thickness. It's only for numbers that include the bark. The trunk under the bark counts toward
+// the verdict too.
 data Options {
   file: cli.FileOrDash,  // the measurements, or - for standard input
   choices: Choices,
@@ -97,7 +97,7 @@ fn main() -> u8 {
   claim before report(_, used) { last Choices.criteria(_) returned given and used == given }
 
   // The bark that was given comes off that same survey, once the file has been accepted.
-  claim before loss_under(taken, whole) {
+  claim before trunk_under(taken, whole) {
     last survey_in(_) returned accepted
       and whole == accepted
       and last Choices.bark_thickness(_) returned some(given)
@@ -110,7 +110,7 @@ fn main() -> u8 {
       and if given is none {
         shown is none
       } else {
-        last loss_under(_, _) returned found and shown == found
+        last trunk_under(_, _) returned found and shown is some(inner) and identical(inner, found)
       }
   }
 
@@ -128,7 +128,7 @@ fn main() -> u8 {
 
   var under_bark: UnderBark? = none
   if options.choices.bark_thickness() is some(thickness) {
-    under_bark = loss_under(thickness, survey) catch e {
+    under_bark = trunk_under(thickness, survey) catch e {
       reason = match e {
         AllBark(all_bark) => refusal.of_all_bark(all_bark)
         Flaw(flaw) => refusal.of_survey(flaw)

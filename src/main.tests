@@ -181,7 +181,8 @@ test "a bark adds one line at the end of the first paragraph" with scenarios {
     (oak.utf8_lossy(), "", "0", "56.5%, with 0"),
     (oak.utf8_lossy(), "", "2", "66.3%, with 2"),
     (oak.utf8_lossy(), "", "4", "79.6%, with 4"),
-    (oak.utf8_lossy(), "--limit 65 --tolerance 0.5", "1", "61.1%, with 1"),
+    (oak.utf8_lossy(), "", "1", "61.1%, with 1"),
+    (oak.utf8_lossy(), "--limit 65 --tolerance 0.5", "0", "56.5%, with 0"),
   )
 
   with_tool(() => {
@@ -200,9 +201,8 @@ test "a trunk isn't under the limit if its loss under the bark reaches it" with 
     expect run_command("--limit 50 --bark 3 tube").stdout.contains(
       "Under the bark     greatest loss 62.4%, with 3 taken off\n\n"
         + "Limit              50%, with a tolerance of 0\n"
-        + "Cautious loss      62.4%, against 41.0% as measured\n"
-        + "Verdict            undecided\n"
-        + "Drill next         no gap stands out\n\n"
+        + "Cautious loss      62.4%, against 62.4% as measured\n"
+        + "Verdict            at or over the limit\n\n"
     )
   })
 }

@@ -27,7 +27,7 @@ spec fn shows_judgment(text: Str, judgment: Judgment) -> Bool {
 
 spec fn shows_under_bark(text: Str, inner: UnderBark) -> Bool {
   text.contains(
-    "Under the bark     greatest loss {inner.loss}%, with {exact(inner.bark)} taken off\n"
+    "Under the bark     greatest loss {inner.loss()}%, with {exact(inner.bark)} taken off\n"
   )
 }
 
@@ -82,8 +82,10 @@ fn headline(assessment: Assessment, under_bark: UnderBark?) -> Text {
 
   var shown = ([weakest] + table_bendings(assessment)).map(bending => bending.printed_loss())
   if under_bark is some(inner) {
-    text.add("Under the bark     greatest loss {inner.loss}%, with {exact(inner.bark)} taken off\n")
-    shown.push(inner.loss)
+    text.add(
+      "Under the bark     greatest loss {inner.loss()}%, with {exact(inner.bark)} taken off\n"
+    )
+    shown.push(inner.loss())
   }
 
   if shown.any(lost => lost < 0) {
@@ -110,7 +112,12 @@ fn against_limit(
   text.add("Cautious loss      {judgment.cautious}%, against {judgment.measured}% as measured\n")
   text.add("Verdict            {judgment.verdict.words}\n")
   if judgment.verdict == :undecided {
-    places = where_to_drill(survey, assessment.solid.area).map(doubt => bearing(F64(doubt.middle)))
+    doubts = match under_bark {
+      some(inner) => where_to_drill(inner.survey, inner.assessment.solid.area)
+      none => where_to_drill(survey, assessment.solid.area)
+    }
+
+    places = doubts.map(doubt => bearing(F64(doubt.middle)))
     advice = if places.is_empty() { "no gap stands out" } else { "at {places.join(", ")}" }
     text.add("Drill next         {advice}\n")
   }

@@ -1,4 +1,4 @@
-import ./bark { loss_under }
+import ./bark { trunk_under }
 import ./plain_reader { file_of }
 import ./polygon_model { Shape }
 import ./trunks { Depth, Overread, Trunk, every_step, survey_of }
@@ -357,8 +357,10 @@ test "no loss in the report is above the cautious one, or reaches a limit that i
 
 test "the loss under the bark comes ahead of a caution" {
   survey = survey_of("0 34 34\n60 36 12\n120 35 35\n180 36 26\n240 34 34\n300 36 36")
-  expect report(survey, under_bark: UnderBark { bark: 1.50, loss: 5 }) == report(survey)
-    .replace("\nCaution ", "\nUnder the bark     greatest loss 5.0%, with 1.5 taken off\nCaution ")
+  inner = trunk_under(1.50, survey)
+  line = "Under the bark     greatest loss {inner.loss()}%, with 1.5 taken off"
+  expect report(survey, under_bark: inner)
+    == report(survey).replace("\nCaution ", "\n{line}\nCaution ")
 }
 
 // Six ridges are the farthest wood, and they're all bark.
@@ -366,9 +368,9 @@ test "a loss that's below zero only under the bark comes with a caution" {
   var text = ""
   for at in 0..360 by 60 { text.add("{at} 30 30\n{at + 1} 45 1\n{at + 2} 30 30\n") }
   survey = survey_of(text)
-  inner = loss_under(2, survey)
-  expect inner.loss < 0 and not report(survey).contains("Caution")
-  expect report(survey, under_bark: inner).contains("{inner.loss}%, with 2 taken off\nCaution ")
+  inner = trunk_under(2, survey)
+  expect inner.loss() < 0 and not report(survey).contains("Caution")
+  expect report(survey, under_bark: inner).contains("{inner.loss()}%, with 2 taken off\nCaution ")
 }
 
 test "the loss under the bark is never above the cautious one, or at a limit that it's under" (
@@ -378,20 +380,14 @@ test "the loss under the bark is never above the cautious one, or at a limit tha
 ) {
   set_time_limit(120s)
   survey = survey_of(file_of(trunk.rows()))
-  inner = loss_under(depth.bark, survey) catch _ { return }
-  criteria = Criteria { limit: (inner.loss + strength.Percent.units(margin)).clamp(0.1, 100) }
+  inner = trunk_under(depth.bark, survey) catch _ { return }
+  criteria = Criteria { limit: (inner.loss() + strength.Percent.units(margin)).clamp(0.1, 100) }
   text = report(survey, criteria, inner)
   lines = text.lines().map(line => Text(line))
   some([lost, _]) = numbers_after("Under the bark", lines) else panic("there's a loss and a length")
   some([cautious, _]) = numbers_after("Cautious loss", lines) else panic("there are two losses")
   expect cautious >= lost
   expect lost < F64(criteria.limit) or not text.contains("under the limit")
-
-  // Unless those rules call for it, the limit's paragraph and all that follows are as without bark.
-  plain = report(survey, criteria)
-  some([as_written, _]) = numbers_after("Cautious loss", plain.lines().map(line => Text(line)))
-    else panic("there are two losses")
-  expect (text.cut_text("\nLimit").1 == plain.cut_text("\nLimit").1) == (lost <= as_written)
 }
 
 // The cautious loss, and the loss as measured.
@@ -413,7 +409,7 @@ test "with a bark, the judgment is the worse of those without it and with it sub
 ) {
   set_time_limit(120s)
   survey = survey_of(file_of(trunk.rows()))
-  inner = loss_under(depth.bark, survey) catch _ { return }
+  inner = trunk_under(depth.bark, survey) catch _ { return }
   criteria = Criteria { limit, tolerance: overread.tolerance }
   text = report(survey, criteria, inner)
   plain = report(survey, criteria)

@@ -48,7 +48,7 @@ expect_text out 'Verdict            at or over the limit'
 
 expect_exit 0 "$PROGRAM" --bark 3 --limit 50 largest
 expect_text out 'Under the bark     greatest loss 62.4%, with 3 taken off'
-expect_text out 'Verdict            undecided'
+expect_text out 'Verdict            at or over the limit'
 
 expect_exit 0 "$PROGRAM" --bark 3 sunken
 expect_text out 'Under the bark     greatest loss 100.0%, with 3 taken off'
