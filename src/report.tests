@@ -279,6 +279,27 @@ test "an off-center cavity is undecided, with three places to drill" {
   ])
 }
 
+test "the thinnest gap is the first place to drill, though its ends are equal" {
+  text = "0 30 3.3\n60 30 3.3\n120 30 15.8\n180 30 22.4\n240 30 22.4\n300 30 15.8\n"
+  expect_paragraph(text, Criteria { limit: 52 }, [
+    "Limit              52%, with a tolerance of 0",
+    "Cautious loss      58.0%, against 44.9% as measured",
+    "Verdict            undecided",
+    "Drill next         at 30.0°, 90.0°, 330.0°",
+  ])
+}
+
+test "of equally thin gaps it's the first from north, and a narrow one isn't thin" {
+  text = "10 30 7\n60 30 20\n110 30 4\n129 30 4\n180 30 21\n"
+    + "220 30 6\n260 30 8\n305 30 18\n350 30 7\n"
+  expect_paragraph(text, Criteria { limit: 40 }, [
+    "Limit              40%, with a tolerance of 0",
+    "Cautious loss      51.5%, against 23.4% as measured",
+    "Verdict            undecided",
+    "Drill next         at 0.0°, 154.5°, 85.0°",
+  ])
+}
+
 test "a cautious loss that's just at the limit isn't under it" {
   text = "0 30 9\n60 30 9\n120 30 9\n180 30 9\n240 30 9\n300 30 9\n"
   expect_paragraph(text, Criteria { limit: 28.9, tolerance: 1 }, [
