@@ -1,4 +1,5 @@
-import ./plain_reader { file_of }
+import arrays
+import ./plain_reader { Row, file_of }
 import ./polygon_model { Shape, doubtful_area }
 import ./trunks { Trunk, every_step, survey_of }
 
@@ -58,4 +59,64 @@ test "each gap's doubt is the polygon model's" (trunk: Trunk) {
   }
 
   expect doubts.is_empty()
+}
+
+// There are few values, so that walls are often equal, open or sound to the center.
+data Hole { step: Step, radius: Radius, thickness: Thickness }
+type Radius = Int where 4 <= it <= 6
+type Thickness = Int where 0 <= it <= 6
+type Start = Int where 0 <= it < 360
+
+table Step | degrees: F64 {
+  widest   | 60
+  wide     | 40
+  enough   | 20
+  narrow   | 19.9
+}
+
+fn rows_of(holes: [Hole; 19], start: Start) -> List<Row> {
+  var rows = List<Row>(), at = 0.0
+  for index, hole in holes {
+    if at >= 360 { break }
+    rows.push(Row {
+      line: index + 1,
+      angle: (at + F64(start)).floor_mod(360).round_to(6),
+      radius: F64(hole.radius),
+      thickness: F64(min(max(hole.thickness, if index == 0 { 1 } else { 0 }), hole.radius)),
+    })
+
+    at = (at + hole.step.degrees).round_to(6)
+  }
+
+  rows
+}
+
+test "the thinnest thin gap comes first, and then the others by doubt" (
+  holes: [Hole; 19],
+  start: Start,
+) {
+  set_time_limit(120s)
+  rows = rows_of(holes, start)
+  var thin = List<(F64, F64)>()
+  for index, before in rows {
+    [from, to, after] = arrays.map([1, 2, 3], ahead => rows[(index + ahead) % rows.size])
+    width = (to.angle - from.angle).floor_mod(360).round_to(6)
+    ends = [(from, before), (to, after)]
+    if width >= 20 and ends.all(((end, beyond)) => {
+      0 < end.thickness < beyond.thickness and end.radius != end.thickness
+    }) {
+      thin.push(
+        (from.thickness + to.thickness, (from.angle + width / 2).floor_mod(360).round_to(6))
+      )
+    }
+  }
+
+  survey = survey_of(file_of(rows))
+  var expected = List<F64>()
+  if thin.min_by(gap => gap) is some((_, middle)) { expected.push(middle) }
+  for doubt in most_doubtful(doubts_of(survey, Section.if_solid(survey).area)) {
+    expected.push_unique(F64(doubt.middle))
+  }
+
+  expect places_in(file_of(rows)).map(place => place.0) == expected.first_items(3)
 }
