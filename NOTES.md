@@ -33,6 +33,7 @@ None.
 14. Without `--bark`, no allowance for bark is made in any answer.
 15. With `--bark`, the verdict is never more reassuring than without it, or than if I'd subtracted
     the bark by hand.
+16. If there's a thin gap, an undecided report sends me to the thinnest first.
 
 ## Other rules
 
@@ -62,7 +63,10 @@ None.
   is rounded before its range is checked, as the file's numbers are. An option that's given twice is
   wrong.
 - A doubt that's halfway between two hundredths, to nine places, is rounded up.
-- Equal doubts go by their true middles, so 359.97° comes last, though it shows as 0.0°.
+- Equal doubts and equally thin gaps go by their true middles, so 359.97° comes last, though it
+  shows as 0.0°.
+- With `--bark`, the thin gaps and the doubts are those under the bark, even if it's the trunk as
+  written that leaves the verdict undecided.
 - The bark and the file's numbers are each rounded to six places before one is taken from the other.
 - The bark comes off the radii as they're written, and sunken wounds are raised after that. A
   drilling that has become a wound keeps its radius, and can be raised too.

@@ -131,10 +131,17 @@ tree is safe.
 - `under the limit`: the cautious loss is below it.
 - `undecided`: neither.
 
-If it's undecided, "Drill next" lists the middles of up to three gaps, most doubt first, and equal
-doubts clockwise from north. A gap's doubt is its wood as measured, less its wood in the cautious
-section with no tolerance, as a percentage of the whole solid area, to two places. Gaps under 2°
-wide or with a doubt of 0.00 are passed over. If none is left, it says `no gap stands out`.
+If it's undecided, "Drill next" lists the middles of up to three gaps, with none twice:
+
+- First comes the thinnest of the thin gaps, if there is one. A gap is thin if it's at least 20°
+  wide, and each end has wood, isn't sound to the center, and is strictly thinner than the next
+  reading beyond that end. A wound counts as 0. The thinnest is the one whose two thicknesses add up
+  to the least. **A thinner spot can still hide,** in that gap or in another.
+- The other gaps follow, most doubt first. A gap's doubt is its wood as measured, less its wood in
+  the cautious section with no tolerance, as a percentage of the whole solid area, to two places.
+  Those under 2° wide or with a doubt of 0.00 are passed over.
+
+Ties go by their middles, clockwise from north. With no gap to list, it says `no gap stands out`.
 
 ## What's proved, and what's tested
 
@@ -173,8 +180,9 @@ Proved, for any run that doesn't crash:
   limit" if the loss in a direction that was tried, or under the bark, reaches the limit. With a
   bark, it's never more reassuring than either trunk's own. The report has both losses and that
   verdict.
-- **The places to drill** are the three greatest of the doubts that were found, in the order above.
-  A doubt of 0.00 is never listed, so there may be fewer.
+- **The first place to drill** is the thinnest thin gap, if there's a thin gap. **The doubts** that
+  are picked are the three greatest of those that were found, in the order above. A doubt of 0.00 is
+  never picked, so there may be fewer.
 
 Checked at run time: every modulus is a positive, finite number, and no wood is placed past the
 center. If either failed, the command would crash and give no figure.
@@ -187,7 +195,7 @@ Only tested, though the rules above rely on much of it:
   lies, and that none of it is left out.
 - **Figures:** the formulas for the area, the balance point, the modulus and the percentage lost,
   and their rounding. Also directions between the steps, which directions count as ties, each gap's
-  doubt and middle, and passing over narrow gaps.
+  doubt and middle, passing over narrow gaps, and listing the doubts after the thinnest gap.
 - **Output:** every figure and line that isn't named above, including "Strength lost", the direction
   as it's printed, where a wound starts and ends, "Drill next", the table and the sketch. Also the
   order of the lines, that `--bark` leaves the rest of them alone, and which radii and lines are

@@ -1,20 +1,106 @@
-// Decides where to drill next: in the gaps that have the most wood that was only assumed.
+// Decides where to drill next: where the wall is likely to be thinnest, and then in the gaps that
+// have the most wood that was only assumed.
 import ./outline { Outline }
-import ./reading { Bearing, Degrees, full_turn }
+import ./reading { Bearing, Degrees, Length, Reading, full_turn }
 import ./section { Section }
 import ./survey { Gap, Survey, gap_after }
 import ./walls { Wall, cautious_wall_in, wall_in }
 
 const min_width: Degrees = 2
+const min_thin_width: Degrees = 20
 const max_places = 3
 
 // A percentage of the whole solid area.
 type Share = Decimal(2)
 
-pub data Doubt { middle: Bearing, share: Share }
+data Doubt { middle: Bearing, share: Share }
 
-pub fn where_to_drill(survey: Survey, solid_area: F64) -> List<Doubt> {
-  most_doubtful(doubts_of(survey, solid_area))
+// `total` is its two thicknesses added up.
+data ThinGap { middle: Bearing, total: Length }
+
+spec fn is_thin_end(end: Reading, beyond: Reading) -> Bool {
+  end.finding is :sound(here)
+    and beyond.finding is :sound(there)
+    and here.thickness < here.radius
+    and here.thickness < there.thickness
+}
+
+// Whether the gap after this reading is thin.
+spec fn is_thin(readings: [Reading], index: Int) -> Bool {
+  require 0 <= index < readings.size
+
+  gap = gap_after(readings, index)
+  before = readings[if index > 0 { index - 1 } else { readings.size - 1 }]
+  after = gap_after(readings, if index + 1 < readings.size { index + 1 } else { 0 }).to
+  gap.width >= 20 and is_thin_end(gap.from, before) and is_thin_end(gap.to, after)
+}
+
+spec fn describes(thin: ThinGap, gap: Gap) -> Bool {
+  (gap.from.finding, gap.to.finding) is (:sound(first), :sound(second))
+    and thin.total == first.thickness + second.thickness
+    and thin.middle == middle_of(gap)
+}
+
+pub fn where_to_drill(survey: Survey, solid_area: F64) -> List<Bearing> {
+  // If there's a thin gap, the thinnest is first, whatever its doubt.
+  spec thin = thin_gaps_of(survey.readings)
+  claim thin.is_empty() or any first in thin {
+    result.first() == first.middle and every other in thin {
+      first.total < other.total or first.total == other.total and first.middle <= other.middle
+    }
+  }
+
+  thinnest = thin_gaps_of(survey.readings).min_by(gap => (gap.total, gap.middle))
+  doubtful = most_doubtful(doubts_of(survey, solid_area)).map(doubt => doubt.middle)
+  first = thinnest?.middle else return doubtful
+  var places = [first] + doubtful.filter(middle => middle != first)
+  places.truncate(max_places)
+  places
+}
+
+fn thin_gaps_of(readings: [Reading]) -> List<ThinGap> {
+  claim every index in 0..readings.size {
+    if is_thin(readings, index) {
+      result.any(thin => describes(thin, gap_after(readings, index)))
+    }
+  }
+
+  claim every thin in result {
+    any index in 0..readings.size {
+      is_thin(readings, index) and describes(thin, gap_after(readings, index))
+    }
+  }
+
+  var gaps = List<ThinGap>()
+  for index in 0..readings.size {
+    if thin_gap_after(readings, index) is some(gap) { gaps.push(gap) }
+  }
+
+  gaps
+}
+
+// The wall gets thinner toward such a gap from both sides, as it does over an off-center cavity.
+fn thin_gap_after(readings: [Reading], index: Int) -> ThinGap? {
+  require 0 <= index < readings.size
+  claim (result is not none) == is_thin(readings, index)
+  claim if result is some(thin) { describes(thin, gap_after(readings, index)) }
+
+  gap = gap_after(readings, index)
+  before = readings[(index - 1).floor_mod(readings.size)]
+  after = readings[(index + 2) % readings.size]
+  if gap.width < min_thin_width
+      or not is_thinner(gap.from, before)
+      or not is_thinner(gap.to, after) {
+    return none
+  }
+
+  ThinGap { middle: middle_of(gap), total: gap.from.thickness() + gap.to.thickness() }
+}
+
+fn is_thinner(end: Reading, beyond: Reading) -> Bool {
+  end.finding is :sound(drilling)
+    and not drilling.reaches_center()
+    and drilling.thickness < beyond.thickness()
 }
 
 // One for each gap that's wide enough to drill in.

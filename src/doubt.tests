@@ -5,8 +5,12 @@ import ./trunks { Trunk, every_step, survey_of }
 
 fn places_in(text: Str) -> List<(F64, F64)> {
   survey = survey_of(text)
-  where_to_drill(survey, Section.if_solid(survey).area)
-    .map(doubt => (F64(doubt.middle), F64(doubt.share)))
+  solid_area = Section.if_solid(survey).area
+  doubts = doubts_of(survey, solid_area)
+  where_to_drill(survey, solid_area).map(middle => {
+    doubt = doubts.first_where(doubt => doubt.middle == middle) else panic("it's a gap's middle")
+    (F64(middle), F64(doubt.share))
+  })
 }
 
 const tube = every_step(60, _ => "30 15")

@@ -44,6 +44,11 @@ pub fn Reading.radius(self) -> Distance? {
   }
 }
 
+// A wound has a thickness of 0, as it may in a file.
+pub fn Reading.thickness(self) -> Length {
+  if @finding is :sound(drilling) { drilling.thickness } else { 0 }
+}
+
 pub table Mistake | message: Str {
   wrong_fields    | "expected an angle, a radius, and a thickness or the word open"
   bad_angle       | "the angle must be a number from 0 to 360"

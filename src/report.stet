@@ -112,12 +112,12 @@ fn against_limit(
   text.add("Cautious loss      {judgment.cautious}%, against {judgment.measured}% as measured\n")
   text.add("Verdict            {judgment.verdict.words}\n")
   if judgment.verdict == :undecided {
-    doubts = match under_bark {
+    middles = match under_bark {
       some(inner) => where_to_drill(inner.survey, inner.assessment.solid.area)
       none => where_to_drill(survey, assessment.solid.area)
     }
 
-    places = doubts.map(doubt => bearing(F64(doubt.middle)))
+    places = middles.map(middle => bearing(F64(middle)))
     advice = if places.is_empty() { "no gap stands out" } else { "at {places.join(", ")}" }
     text.add("Drill next         {advice}\n")
   }

@@ -275,7 +275,7 @@ test "an off-center cavity is undecided, with three places to drill" {
     "Limit              20%, with a tolerance of 0",
     "Cautious loss      22.2%, against 18.4% as measured",
     "Verdict            undecided",
-    "Drill next         at 60.0°, 300.0°, 120.0°",
+    "Drill next         at 0.0°, 60.0°, 300.0°",
   ])
 }
 
