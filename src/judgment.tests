@@ -52,6 +52,12 @@ test "with no wood left, the cautious loss is 100%, which is under no limit" {
     == Judgment { measured: 24, cautious: 100, verdict: :undecided }
 }
 
+test "a wall that the tolerance takes all of is still the farthest wood" {
+  text = every_step(60, angle => if angle == 0 { "30 1" } else { "30 30" })
+  expect judgment_of(text, 65, each(Tolerance(0.999999), 1, 1_000_000))
+    == Judgment { measured: 16.6, cautious: 74.4, verdict: :undecided }
+}
+
 test "a trunk that's sound to the center has lost nothing, whatever the tolerance" {
   text = every_step(60, angle => "{30 + angle / 20} {30 + angle / 20}")
   expect judgment_of(text, 0.1, 1_000_000) == Judgment { measured: 0, cautious: 0, verdict: :under }
