@@ -124,3 +124,25 @@ test "the cautious loss is the same after any turn, in another unit and order" (
   after = judgment_of(file_of(changed), 50, overread.tolerance.div(100, :down))
   expect (after.cautious - before.cautious).abs() <= 0.1
 }
+
+type Radius = Int where 25 <= it <= 40
+type Hollow = Int where 0 <= it <= 40
+
+test "the cautious loss doesn't jump when the tolerance takes the last of any wall" (
+  sites: [(Radius, Hollow); 6],
+) {
+  set_time_limit(120s)
+  survey = survey_of(every_step(60, angle => {
+    (radius, hollow) = sites[angle / 60]
+    "{radius} {max(radius - hollow, if angle == 0 { 1 } else { 0 })}"
+  }))
+
+  assessment = assess(survey)
+  for reading in survey.readings.filter(reading => not reading.is_wound()) {
+    skin = loss_of_cautious_section(survey, assessment, reading.thickness() - 0.000001)
+    gone = loss_of_cautious_section(survey, assessment, reading.thickness())
+
+    // That's one in the last digit that's shown.
+    expect (gone - skin).abs() <= 0.1
+  }
+}
