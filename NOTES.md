@@ -11,7 +11,8 @@ None.
 2. I never get a figure when a wide stretch of the trunk wasn't measured.
 3. No wood is counted in an open wound, however narrow it is and whatever is on either side.
 4. Strength is taken about the balance point of the wood that's left, out to the farthest of that
-   wood, and is compared with the same outline if solid.
+   wood, and is compared with the same outline if solid. The one exception is a cautious wall that
+   the tolerance takes all of: it adds no area, but its outer face can still be the farthest wood.
 5. No direction that was tried has a lower modulus than the one that I'm shown, and directions
    between my drillings are tried too. The direction that's named has that modulus, except that:
    - If separate directions tie (within 0.001%), as mirror images do, or a whole stretch of 2° or

@@ -111,11 +111,13 @@ The cautious section has the same outline. In each gap between neighboring readi
 - If either is a wound, the whole gap has no wood.
 - If both are sound to the center, the gap stays solid, whatever the tolerance.
 - Otherwise the wall has the thinner of the two thicknesses, less the tolerance, all the way across.
-  If that's 0 or less, the gap has no wood.
+  If that's 0 or less, the gap adds no area, but its outer face still counts when finding the
+  farthest wood, since a skin of that wall may be left.
 
 The loss "as measured" is the greatest in any direction, so it can be above the first line's. The
 cautious loss is the cautious section's greatest, about its own balance point and against the same
-solid outline, or the loss as measured if that's greater. With no wood left it's 100.0%.
+solid outline, or the loss as measured if that's greater. With no wood left it's 100.0%. When much
+of the trunk is open, thinning can still lower the figure slightly, so a greater tolerance can too.
 
 With `--bark`, both losses are also worked out for the trunk under the bark, as for a file with its
 numbers and with the same tolerance, and the report shows the greater of each. So the verdict is

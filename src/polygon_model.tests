@@ -11,6 +11,9 @@ pub type Shape {
   origin: (F64, F64) = (0, 0),
   corners: List<(F64, F64)> = [],
 
+  // The outer faces of the walls that a tolerance has taken, measured from the trunk's center.
+  skin: List<(F64, F64)> = [],
+
   // The most that an edge of the wood can bulge between two angles a quarter of a degree apart.
   bulge: F64 = 0,
 
@@ -50,7 +53,7 @@ pub fn Shape.cautious(written: [Row], tolerance: F64) -> Shape? {
   rows = raised(written)
   var shape = Shape {}
   for row in rows { shape.add_cautious_gap(rows, row, tolerance) }
-  if shape.corners.is_empty() { none } else { shape }
+  if shape.area == 0 { none } else { shape }
 }
 
 fn Shape.add_cautious_gap(edit self, rows: [Row], row: Row, tolerance: F64) {
@@ -61,6 +64,8 @@ fn Shape.add_cautious_gap(edit self, rows: [Row], row: Row, tolerance: F64) {
     @add(rows, row.angle, width, 1e9, 1e9)
   } else if left > 0 {
     @add(rows, row.angle, width, left, left)
+  } else if row.thickness > 0 and next.thickness > 0 {
+    @add(rows, row.angle, width, 0, 0)
   }
 }
 
@@ -117,6 +122,11 @@ fn Shape.add(edit self, rows: [Row], start: F64, width: F64, first: F64, last: F
   steepest = max(slope.abs(), (slope - (last - first) / width).abs()).to_degrees()
   arc = min(0.25, 2 * width).to_radians()
   @bulge = max(@bulge, arc * arc / 8 * (max(from, to) + 2 * steepest))
+  if first == 0 and last == 0 {
+    @skin.append(outside)
+    return
+  }
+
   if @corners.is_empty() { @origin = outside[0] }
 
   // The formulas need the corners counterclockwise.
@@ -151,6 +161,10 @@ fn Shape.farthest(self, toward: F64) -> F64 {
   var farthest = 0.0
   for (x, y) in @corners {
     farthest = max(farthest, (x * east + y * north - axis).abs())
+  }
+
+  for (x, y) in @skin {
+    farthest = max(farthest, ((x - @origin.0) * east + (y - @origin.1) * north - axis).abs())
   }
 
   farthest

@@ -79,11 +79,11 @@ pub fn Section.of_sound_wood(survey: Survey) -> Section {
 // Gives none if no wood is left.
 pub fn Section.cautious(survey: Survey, tolerance: Tolerance) -> Section? {
   spec left = cautious_walls_of(survey, tolerance)
-  claim (result is none) == left.is_empty()
+  claim (result is none) == left.all(wall => wall.from_thickness + wall.to_thickness == 0)
   claim if result is some(section) { lies_in(section, left) }
 
   walls = cautious_walls_of(survey, tolerance)
-  if walls.is_empty() { return none }
+  if walls.all(wall => wall.is_skin()) { return none }
   Section.of_walls(Outline.of(survey), walls)
 }
 

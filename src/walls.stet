@@ -1,10 +1,16 @@
 // Decides where around the trunk there is wood. Everything that's outside these walls is wound.
-import ./reading { Degrees, Distance, Reading, Tolerance, full_turn }
+import ./reading { Degrees, Distance, Length, Reading, Tolerance, full_turn }
 import ./survey { Gap, Survey, gap_after }
 
 // A stretch of wood whose thickness changes evenly with the angle. It runs clockwise, and its
 // angles go on past 360 if it crosses north.
-pub data Wall { from: Degrees, to: Degrees, from_thickness: Distance, to_thickness: Distance }
+pub data Wall { from: Degrees, to: Degrees, from_thickness: Thickness, to_thickness: Thickness }
+
+// Only a cautious wall can be 0 thick. That's a skin, which has no area but can be the farthest
+// wood.
+pub type Thickness = Length where it >= 0
+
+pub fn Wall.is_skin(self) -> Bool { @from_thickness == 0 and @to_thickness == 0 }
 
 spec fn covers(wall: Wall, bearing: Degrees) -> Bool {
   wall.from <= bearing <= wall.to or wall.from <= bearing + 360 <= wall.to
@@ -145,7 +151,7 @@ pub fn wall_in(gap: Gap) -> Wall? {
   }
 }
 
-fn even_wall(from: Degrees, to: Degrees, thickness: Distance) -> Wall {
+fn even_wall(from: Degrees, to: Degrees, thickness: Thickness) -> Wall {
   Wall { from, to, from_thickness: thickness, to_thickness: thickness }
 }
 
@@ -194,8 +200,7 @@ pub fn cautious_wall_in(gap: Gap, tolerance: Tolerance) -> Wall? {
 
   (:sound(first), :sound(second)) = (gap.from.finding, gap.to.finding) else return none
   if first.reaches_center() and second.reaches_center() { return wall_in(gap) }
-  thickness = min(first.thickness, second.thickness) - tolerance
-  if thickness <= 0 { return none }
+  thickness = max(min(first.thickness, second.thickness) - tolerance, 0)
   even_wall(gap.from.bearing, gap.from.bearing + gap.width, thickness)
 }
 
@@ -204,11 +209,13 @@ spec fn is_cautious(found: Wall?, gap: Gap, tolerance: Tolerance) -> Bool {
   (:sound(first), :sound(second)) = (gap.from.finding, gap.to.finding) else return found is none
   is_solid = first.thickness == first.radius and second.thickness == second.radius
   left = min(first.thickness, second.thickness) - tolerance
-  wall = found else return not is_solid and left <= 0
+  wall = found else return false
   wall.from == gap.from.bearing
     and wall.to - wall.from == gap.width
     and if is_solid {
       wall.from_thickness == first.radius and wall.to_thickness == second.radius
+    } else if left <= 0 {
+      wall.from_thickness == 0 and wall.to_thickness == 0
     } else {
       wall.from_thickness == left and wall.to_thickness == left
     }

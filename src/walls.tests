@@ -45,10 +45,12 @@ test "a cautious wall has the thinner thickness, and there's none beside a wound
   ]
 }
 
-test "the tolerance thins a cautious wall to nothing, but leaves a solid gap alone" {
+test "the tolerance thins a cautious wall to a skin, but leaves a solid gap alone" {
   survey = survey_of(mixed)
   solid = Wall { from: 0, to: 60, from_thickness: 30, to_thickness: 20 }
   expect cautious_walls_of(survey, 1.999999)[2] == even_wall(120, 180, 0.000001)
-  expect cautious_walls_of(survey, 2) == [solid, even_wall(60, 120, 18), even_wall(300, 360, 6)]
-  expect cautious_walls_of(survey, 1_000_000) == [solid]
+  expect cautious_walls_of(survey, 2)
+    == [solid, even_wall(60, 120, 18), even_wall(120, 180, 0), even_wall(300, 360, 6)]
+  expect cautious_walls_of(survey, 1_000_000)
+    == [solid, even_wall(60, 120, 0), even_wall(120, 180, 0), even_wall(300, 360, 0)]
 }
