@@ -39,3 +39,20 @@ test "north is up, and the marks are on the weakest direction's own slant" {
   expect rows[0].has('x')
   expect marks[0] > middle_column and marks[1] < middle_column
 }
+
+test "the rows between a mark and the trunk are kept" {
+  survey = survey_of("0 20 4\n60 20 4\n120 30 10\n180 40 10\n240 40 10\n300 30 10")
+  expect sketch(survey, assess(survey)).lines()[..11] == [
+    "                                 *",
+    "",
+    "",
+    "",
+    "",
+    "           ################",
+    "         #####################",
+    "       ##########.........######",
+    "      ########..............######",
+    "     #######..................#####",
+    "    #######...........+........#####",
+  ]
+}
