@@ -1,5 +1,6 @@
+import ./plain_reader { file_of }
 import ./strength { assess }
-import ./trunks { every_step, survey_of }
+import ./trunks { Trunk, every_step, survey_of }
 
 // The row that runs from west to east through the center.
 fn middle_of(text: Str) -> Text {
@@ -55,4 +56,40 @@ test "the rows between a mark and the trunk are kept" {
     "     #######..................#####",
     "    #######...........+........#####",
   ]
+}
+
+// The row and the column of each cell that has this mark.
+fn cells_with(mark: u8, rows: [Text]) -> List<(Int, Int)> {
+  var cells = List<(Int, Int)>()
+  for row, line in rows {
+    for column, byte in line.bytes {
+      if byte == mark { cells.push((row, column)) }
+    }
+  }
+
+  cells
+}
+
+test "each mark is in the cell that's 11 rows' length from the center in its direction" (
+  trunk: Trunk,
+) {
+  set_time_limit(120s)
+  survey = survey_of(file_of(trunk.rows()))
+  assessment = assess(survey)
+  text = sketch(survey, assessment)
+  rows = text.cut_text("\n\n{legend}").0.split('\n').map(line => Text(line))
+  expect not rows[0].is_blank() and not rows[rows.size - 1].is_blank()
+  expect rows.all(row => row == row.trim_end())
+
+  // The balance point hides the center if they share a cell.
+  (center_row, center_column) = (cells_with('+', rows) + cells_with('o', rows))[0]
+  marks = cells_with('*', rows)
+  expect marks.size == if assessment.is_even() { 0 } else { 2 }
+  for half_turns in 0..marks.size {
+    radians = (assessment.weakest().toward + 180 * F64(half_turns)).to_radians()
+    expect marks.any(((row, column)) => {
+      F64(center_row - row).is_near(11 * radians.cos(), 0.500001)
+        and F64(column - center_column).is_near(22 * radians.sin(), 0.500001)
+    })
+  }
 }
