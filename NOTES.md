@@ -74,3 +74,5 @@ None.
 - A file's own refusal comes before any under the bark. Of those, a radius of 0 or less comes first,
   and the reason gives the first line that has one, with its radius as written. A reason for radii
   that are more than 4 times apart gives them with the bark taken off.
+- Each `*` in the sketch is in the cell nearest the point that's 11 rows' length from the center in
+  its direction, at two columns to a row. The picture keeps its empty rows, except at either end.

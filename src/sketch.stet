@@ -76,7 +76,7 @@ fn Canvas.draw_ray(edit self, ray: Ray, mark: u8) {
 
 fn Canvas.text(self) -> Text {
   lines = @rows.map(row => Text(row.utf8_lossy().trim_end()))
-  "{lines.filter(line => not line.is_empty()).join("\n")}\n"
+  "{lines.join("\n").trim_chars("\n")}\n"
 }
 
 fn nearest(cells: F64) -> Int {
