@@ -1,5 +1,6 @@
-import ./plain_reader { rows_in }
+import ./plain_reader { Row, file_of, rows_in }
 import ./polygon_model { Shape }
+import ./reading { Length }
 import ./section { Point }
 import ./trunks { Thousandths, every_step, survey_of }
 
@@ -157,4 +158,19 @@ test "no direction through one of several equal walls has lost more than is repo
       expect bending.percent_lost() <= weakest.percent_lost() + 0.01
     }
   }
+}
+
+fn turned(text: Str, turn: F64) -> Text {
+  file_of(rows_in(text).map(row => Row { ..row, angle: (row.angle + turn).floor_mod(360) }))
+}
+
+// It has lost 7.2% toward 176.5°, and 20.0% toward 91.6°, where it's very nearly as weak.
+fn oval(thickness: Length) -> Text {
+  "0 30.7 19.5\n45 29.2 12.7\n90 36.3 {thickness}\n135 29.3 11.1\n"
+    + "180 30.2 19\n225 29.9 11.6\n270 36.4 17.7\n315 29.7 12.5\n"
+}
+
+test "two directions that are 0.00106% apart don't tie, wherever the angles start" {
+  text = turned(oval(8.5), each(0.0, 0.05, 10.0, 11.25, 22.5, 33.75))
+  expect assessment_of(text).weakest().printed_loss() == 7.2
 }
