@@ -174,3 +174,40 @@ test "two directions that are 0.00106% apart don't tie, wherever the angles star
   text = turned(oval(8.5), each(0.0, 0.05, 10.0, 11.25, 22.5, 33.75))
   expect assessment_of(text).weakest().printed_loss() == 7.2
 }
+
+// The next three tests draw trunks on both sides of an allowance, down to the last place that a
+// file can have. The thicknesses where they cross it come from a separate integration.
+type Nudge = Int where -200 <= it <= 200
+
+test "directions tie just when they're within 0.001%, from any start" (
+  nudge: Nudge,
+  start: Thousandths,
+) {
+  set_time_limit(120s)
+  text = turned(oval(8.499969 + Length.units(nudge)), F64(start) / 1000)
+  expect assessment_of(text).weakest().printed_loss() == if nudge <= 0 { 20.0 } else { 7.2 }
+}
+
+test "the weakest is any just when all are within 0.05%, from any start" (
+  nudge: Nudge,
+  start: Thousandths,
+) {
+  set_time_limit(120s)
+  thickness = 5.988745 + Length.units(nudge)
+  text = every_step(60, angle => if angle == 0 { "30 {thickness}" } else { "30 6" })
+  expect assessment_of(turned(text, F64(start) / 1000)).is_even() == (nudge >= 0)
+}
+
+// Its lowest modulus is toward 26.89°, and it has lost the most at an end of the ties, 1° away.
+test "a stretch of ties counts just when it's 2° or more, from any start" (
+  nudge: Nudge,
+  start: Thousandths,
+) {
+  set_time_limit(120s)
+  turn = F64(start) / 1000
+  thickness = 9.110411 + Length.units(nudge)
+  text = "0 30 {thickness}\n60 30 9\n120 30.5 10\n180 30 10\n240 30 10\n300 30 10"
+  toward = (assessment_of(turned(text, turn)).weakest().toward - turn).floor_mod(180)
+  away = (toward - 26.89).abs()
+  expect if nudge >= 0 { 0.89 < away < 1.01 } else { away < 0.3 }
+}
