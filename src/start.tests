@@ -1,0 +1,25 @@
+import ./plain_reader { file_of }
+import ./reading { Finding }
+import ./trunks { Thousandths, Trunk, survey_of }
+
+fn findings_of(survey: Survey) -> List<(Bearing, Finding)> {
+  survey.readings.map(reading => (reading.bearing, reading.finding))
+}
+
+test "a trunk is turned to the same readings, wherever its angles start" (
+  trunk: Trunk,
+  start: Thousandths,
+) {
+  one = from_own_start(survey_of(file_of(trunk.rows())))
+  other = from_own_start(survey_of(file_of(Trunk { ..trunk, start }.rows().reversed())))
+  expect findings_of(one.survey) == findings_of(other.survey)
+}
+
+test "adding the start gives the file's angles back" (trunk: Trunk) {
+  survey = survey_of(file_of(trunk.rows()))
+  turned = from_own_start(survey)
+  expect survey.readings
+    == turned.survey.readings
+      .map(reading => Reading { ..reading, bearing: (reading.bearing + turned.start) % full_turn })
+      .sorted_by(reading => reading.bearing)
+}
