@@ -25,11 +25,11 @@ pub fn Point.at(angle: F64, distance: F64) -> Point {
   Point { east: distance * angle.to_radians().sin(), north: distance * angle.to_radians().cos() }
 }
 
-fn Point.minus(self, other: Point) -> Point {
+pub fn Point.minus(self, other: Point) -> Point {
   Point { east: @east - other.east, north: @north - other.north }
 }
 
-fn Point.dot(self, other: Point) -> F64 { @east * other.east + @north * other.north }
+pub fn Point.dot(self, other: Point) -> F64 { @east * other.east + @north * other.north }
 
 // The wood along one line toward the center.
 pub data Ray { outer: Point, inner: Point }
@@ -123,9 +123,6 @@ pub type Modulus = F64 where 0 < it <= F64.max_value()
 // angles to that, through the balance point.
 pub fn Section.modulus(self, toward: F64) -> Modulus {
   way = Point.at(toward, 1)
-  second_moment = @moments.east_east * way.east * way.east
-    + 2 * @moments.east_north * way.east * way.north
-    + @moments.north_north * way.north * way.north
 
   // The inner ends count too, since they can be the farthest if half of the trunk is open.
   var farthest = 0.0
@@ -134,7 +131,14 @@ pub fn Section.modulus(self, toward: F64) -> Modulus {
     farthest = max(farthest, ray.inner.minus(@balance).dot(way).abs())
   }
 
-  second_moment / farthest
+  @second_moment(way) / farthest
+}
+
+// For bending this way, which has a length of 1.
+pub fn Section.second_moment(self, way: Point) -> F64 {
+  @moments.east_east * way.east * way.east
+    + 2 * @moments.east_north * way.east * way.north
+    + @moments.north_north * way.north * way.north
 }
 
 // A section that's being built.
