@@ -2,7 +2,11 @@
 
 ## Open questions about the spec
 
-None.
+- Should rule 6 hold to the last digit? Which directions tie doesn't depend on where the angles
+  start. But the figures are still taken at whole tenths of a degree from north, since rule 5 gives
+  the named direction's loss and other answers were to stay as they are. So another start can move a
+  printed loss by 0.1, as it does for a few trunks in a hundred, and with it a verdict that's just
+  at the limit. Taking the losses between the tenths would end that, and change as many of today's.
 
 ## Rules that must always hold
 
@@ -19,6 +23,10 @@ None.
      more does, the one that has lost the most is named, give or take 0.01 of a point.
    - If every direction is within 0.05% of the lowest, the weakest is "any", and the one that has
      lost the most stands for them all.
+
+   Those allowances go by the trunk's true curves, at every angle, so where my angles start doesn't
+   change which directions tie. A direction is then named by a tenth of a degree: the lowest in its
+   dip, or one inside its stretch.
 
    The loss and the "if solid" figure are that direction's. The modulus is still the lowest of all,
    so a loss that's worked out from the two moduli can be about 0.05 of a point above the one shown.

@@ -66,6 +66,11 @@ Two mistakes can't be noticed, and either can give a reassuring figure:
   another direction may have lost a greater share, and then that's shown as "Greatest loss". If
   several directions are equally weak, the one that has lost the most is named. It gives the loss
   and the "if solid" figure, but the modulus that's shown is always the lowest of all.
+- Directions are equally weak if their moduli are within 0.001%, and the weakest is "any" if all are
+  within 0.05%. That's judged between the tenths too, and doesn't depend on where your angles start.
+  Only a trunk within the arithmetic's own rounding of an allowance may go either way. That limit is
+  a billionth of the modulus (0.0000001%), except on a mere sliver, which has lost 100.0% anyway.
+  The figures are taken at whole tenths, so another start can still move a loss's last digit.
 
 The figure is about the section's shape alone. It says nothing of wind load, the wood's quality, or
 a thin wall's buckling or splitting, so it isn't a verdict that a tree is safe.
@@ -166,9 +171,10 @@ Proved, for any run that doesn't crash:
   drillings, and just to that. Every other radius is used as it's written.
 - **Directions.** Every tenth of a degree is tried, for both the sound wood and the solid outline.
   The "Section modulus" line begins with the sound wood's lowest modulus in those directions.
-- **The weakest direction** has that lowest modulus, or is within 0.001% of it and has lost more. If
-  all directions are within 0.05%, which the report calls "any", it's the one that has lost the
-  most.
+- **The weakest direction** is one of those that were found to tie. It has their lowest modulus,
+  unless another has lost over 0.01 of a point more, and then it's the one that has lost the most.
+  It's "any" exactly when all the moduli that the search for ties found are within 0.05%, and then
+  it's the direction that has lost the most of all.
 - **The cautious section** has just the walls that its three rules give it. Each lies along a
   measured wall and is no thicker, and no wood is counted outside their angles.
 - **Under the bark,** the trunk has your readings with the bark taken off, and no others. It's
@@ -196,8 +202,10 @@ Only tested, though the rules above rely on much of it:
 - **Shape:** joining the radii into an outline, turning an angle into a position, how deep the wood
   lies, and that none of it is left out.
 - **Figures:** the formulas for the area, the balance point, the modulus and the percentage lost,
-  and their rounding. Also directions between the steps, which directions count as ties, each gap's
-  doubt and middle, passing over narrow gaps, and listing the doubts after the thinnest gap.
+  and their rounding. Also directions between the steps, each gap's doubt and middle, passing over
+  narrow gaps, and listing the doubts after the thinnest gap.
+- **Ties:** finding the directions that tie, and so that the weakest direction has the lowest
+  modulus or ties with it. Also that the start doesn't change them, and the limit on rounding.
 - **Output:** every figure and line that isn't named above, including "Strength lost", the direction
   as it's printed, where a wound starts and ends, "Drill next", the table and the sketch. Also the
   order of the lines, that `--bark` leaves the rest of them alone, and which radii and lines are
@@ -222,5 +230,7 @@ The tests include these:
   by at most 0.1 of a point.
 - On generated trunks of three to six equal walls, where many directions tie, none of those has lost
   more than is reported.
+- Trunks that are a millionth of a unit to either side of an allowance for ties are judged rightly,
+  from any start.
 - A sample file with each byte changed, added or lost is read as a separate, plain reader reads it.
 - The examples on this page are run, and the report has to be as it's shown here.

@@ -1,17 +1,9 @@
 // Bends the trunk every way, and finds where it's weakest.
 import ./section { Modulus, Section }
 import ./survey { Survey }
+import ./ties { Tie, Ties, ties_of }
 
 pub const steps_per_degree = 10
-
-// If the strongest direction is within this share of the weakest, neither stands out.
-const even_share = 0.0005
-
-// Directions that are equally weak can come out this far apart, since the angles are in steps.
-const tie_ratio = 1.00001
-
-// Ties that go on for this many steps are a level stretch, and not just the bottom of a dip.
-const level_steps = 2 * steps_per_degree
 
 // Losses within this many points of each other count as the same.
 const same_loss = 0.01
@@ -28,7 +20,7 @@ pub fn Bending.printed_loss(self) -> Percent {
   Percent.units((@percent_lost() * 10).round().to_int() else panic("a loss is a modest number"))
 }
 
-pub data Assessment { wood: Section, solid: Section, bendings: List<Bending> }
+pub data Assessment { wood: Section, solid: Section, bendings: List<Bending>, ties: Ties }
 
 pub fn assess(survey: Survey) -> Assessment {
   // Every tenth of a degree is tried, wherever the drillings were.
@@ -43,6 +35,8 @@ pub fn assess(survey: Survey) -> Assessment {
       and bending.solid_modulus == result.solid.modulus(bending.toward)
   }
 
+  claim identical(result.ties, ties_of(survey))
+
   wood = Section.of_sound_wood(survey)
   solid = Section.if_solid(survey)
   var bendings = List<Bending>()
@@ -55,88 +49,77 @@ pub fn assess(survey: Survey) -> Assessment {
     })
   }
 
-  Assessment { wood, solid, bendings }
+  Assessment { wood, solid, bendings, ties: ties_of(survey) }
 }
 
 // Two directions can be equally weak and yet have lost different shares, if the outline differs
 // inside a wound. Taking the greater loss keeps the figure from depending on where the angles
 // start. So this gives the report its direction and its loss, but `lowest` gives it its modulus.
 pub fn Assessment.weakest(self) -> Bending {
-  spec lowest = @lowest()
   claim @bendings.any(bending => identical(bending, result))
-
-  // It has the lowest modulus, unless it ties with that and has lost more, or no direction stands
-  // out from the rest.
-  claim identical(result, lowest)
-    or is_tie(result, lowest) and result.percent_lost() > lowest.percent_lost() + 0.01
-    or @is_even()
 
   // If the report says that any direction is the weakest, then none has lost more.
   claim if @is_even() {
     every bending in @bendings { bending.percent_lost() <= result.percent_lost() }
   }
 
-  // No other dip or level stretch that ties with the lowest has lost more.
-  claim every step, bending in @bendings {
-    if is_tie(bending, lowest)
-        and @is_rival(step, lowest)
-        and bending.percent_lost() > lowest.percent_lost() + 0.01 {
-      bending.percent_lost() <= result.percent_lost()
+  claim if @ties is :at(ties) { is_named(result, @tied_bendings(ties)) }
+
+  :at(ties) = @ties else return @greatest_loss()
+  one_to_name(@tied_bendings(ties))
+}
+
+// It has the lowest modulus, unless another has lost over 0.01 more. Then it has lost the most.
+spec fn is_named(named: Bending, tied: [Bending]) -> Bool {
+  tied.any(bending => identical(bending, named)) and any lowest in tied {
+    tied.all(bending => lowest.modulus <= bending.modulus)
+      and if tied.any(bending => bending.percent_lost() > lowest.percent_lost() + 0.01) {
+        tied.all(bending => bending.percent_lost() <= named.percent_lost())
+      } else {
+        identical(named, lowest)
+      }
+  }
+}
+
+fn one_to_name(tied: [Bending]) -> Bending {
+  claim is_named(result, tied)
+
+  (lowest, most_lost) = (lowest_of(tied), most_lost_of(tied))
+  if most_lost.percent_lost() > lowest.percent_lost() + same_loss { most_lost } else { lowest }
+}
+
+// The steps that stand for the ties, in order: all those of a level stretch, and each dip's lowest.
+fn Assessment.tied_bendings(self, ties: [Tie]) -> List<Bending> {
+  claim every tied in result { @bendings.any(bending => identical(bending, tied)) }
+
+  var steps = List<Int>()
+  for tie in ties {
+    (from, to) = (tie.from * F64(steps_per_degree), tie.to * F64(steps_per_degree))
+    if tie.is_level {
+      steps.append(@steps_between(from.ceil(), to.floor()))
+    } else {
+      around = @steps_between(from.floor(), to.ceil())
+      steps.push(around.min_by(step => @bendings[step].modulus) else panic("a dip has a step"))
     }
   }
 
-  if @is_even() { return @greatest_loss() }
-  first = @lowest()
-  var weakest = first
-  for step, bending in @bendings {
-    if bending.modulus > first.modulus * tie_ratio or not @is_rival(step, first) { continue }
-    lost = bending.percent_lost()
-    if lost > first.percent_lost() + same_loss and lost > weakest.percent_lost() {
-      weakest = bending
-    }
-  }
-
-  weakest
+  steps.sorted().map(step => @bendings[step])
 }
 
-fn Assessment.is_rival(self, step: Int, lowest: Bending) -> Bool {
-  @is_other_dip(step, lowest) or @is_in_level_stretch(step, lowest)
+// The steps go on around, past the end.
+fn Assessment.steps_between(self, first: F64, last: F64) -> List<Int> {
+  (some(from), some(to)) = (first.to_int(), last.to_int()) else panic("a step is a modest number")
+  List.filled_by(to - from + 1, index => (from + index).floor_mod(@bendings.size))
 }
 
-// The steps beside a dip are nearly as low, and the slices leave ripples close to the lowest. Those
-// aren't other directions that tie with it.
-fn Assessment.is_other_dip(self, step: Int, lowest: Bending) -> Bool {
-  bending = @bendings[step]
-  0.5 < (bending.toward - lowest.toward).abs() < 179.5
-    and bending.modulus <= @modulus_at(step - 1)
-    and bending.modulus <= @modulus_at(step + 1)
-}
+pub fn Assessment.lowest(self) -> Bending { lowest_of(@bendings) }
 
-// Here every step is as weak as the next, and which of them is a dip is just an accident.
-fn Assessment.is_in_level_stretch(self, step: Int, lowest: Bending) -> Bool {
-  var ties = 0
-  for nearby in step - level_steps..=step + level_steps {
-    if @modulus_at(nearby) <= lowest.modulus * tie_ratio { ties += 1 }
-  }
+fn lowest_of(bendings: [Bending]) -> Bending {
+  claim bendings.any(bending => identical(bending, result))
+  claim every bending in bendings { result.modulus <= bending.modulus }
 
-  ties > level_steps
-}
-
-// The steps go on around, past either end.
-fn Assessment.modulus_at(self, step: Int) -> Modulus {
-  @bendings[step.floor_mod(@bendings.size)].modulus
-}
-
-spec fn is_tie(bending: Bending, lowest: Bending) -> Bool {
-  bending.modulus <= lowest.modulus * 1.00001
-}
-
-pub fn Assessment.lowest(self) -> Bending {
-  claim @bendings.any(bending => identical(bending, result))
-  claim every bending in @bendings { result.modulus <= bending.modulus }
-
-  var lowest = @bendings[0]
-  for bending in @bendings {
+  var lowest = bendings[0]
+  for bending in bendings {
     if bending.modulus < lowest.modulus { lowest = bending }
   }
 
@@ -144,22 +127,16 @@ pub fn Assessment.lowest(self) -> Bending {
 }
 
 // On a trunk that isn't round, this can differ from the weakest direction.
-pub fn Assessment.greatest_loss(self) -> Bending {
-  claim @bendings.any(bending => identical(bending, result))
-  claim every bending in @bendings { bending.percent_lost() <= result.percent_lost() }
+pub fn Assessment.greatest_loss(self) -> Bending { most_lost_of(@bendings) }
 
-  @bendings.max_by(bending => bending.percent_lost()) else panic("every direction was tried")
+fn most_lost_of(bendings: [Bending]) -> Bending {
+  claim bendings.any(bending => identical(bending, result))
+  claim every bending in bendings { bending.percent_lost() <= result.percent_lost() }
+
+  bendings.max_by(bending => bending.percent_lost()) else panic("there's a direction")
 }
 
-pub fn Assessment.is_even(self) -> Bool {
-  spec lowest = @lowest()
-
-  // The limit is written out again here, so that a slip in a constant can't change the promise.
-  claim result == @bendings.all(bending => bending.modulus <= lowest.modulus * 1.0005)
-
-  limit = @lowest().modulus * (1 + even_share)
-  @bendings.all(bending => bending.modulus <= limit)
-}
+pub fn Assessment.is_even(self) -> Bool { @ties is :everywhere }
 
 pub spec fn is_greatest(loss: Percent, bendings: [Bending]) -> Bool {
   bendings.any(bending => bending.printed_loss() == loss)

@@ -198,16 +198,16 @@ test "the weakest is any just when all are within 0.05%, from any start" (
   expect assessment_of(turned(text, F64(start) / 1000)).is_even() == (nudge >= 0)
 }
 
-// Its lowest modulus is toward 26.89°, and it has lost the most at an end of the ties, 1° away.
+// Its lowest modulus is toward 38.05°, and it has lost the most at an end of the ties, 1° away.
 test "a stretch of ties counts just when it's 2° or more, from any start" (
   nudge: Nudge,
   start: Thousandths,
 ) {
   set_time_limit(120s)
   turn = F64(start) / 1000
-  thickness = 9.110411 + Length.units(nudge)
-  text = "0 30 {thickness}\n60 30 9\n120 30.5 10\n180 30 10\n240 30 10\n300 30 10"
+  thickness = 9.921145 + Length.units(nudge)
+  text = "0 30 {thickness}\n60 30.3 9\n120 30.6 10\n180 30 10\n240 30.3 10\n300 30.6 10"
   toward = (assessment_of(turned(text, turn)).weakest().toward - turn).floor_mod(180)
-  away = (toward - 26.89).abs()
+  away = (toward - 38.05).abs()
   expect if nudge >= 0 { 0.89 < away < 1.01 } else { away < 0.3 }
 }
