@@ -6,7 +6,7 @@ import ./survey { Survey }
 import ./walls { Wall, walls_of }
 
 // Directions are grouped, so that each looks only at the wood that could be its farthest.
-const sector_count = 90
+const sector_count = 512
 const sector_degrees = 180 / F64(sector_count)
 
 // Each doubles the digits that are right, and the first guess is within a few degrees.
@@ -21,14 +21,21 @@ pub fn Smooth.of(survey: Survey) -> Smooth {
   section = Section.of_sound_wood(survey)
   corners =
     section.rays.flat_map(ray => [ray.outer, ray.inner]).map(end => end.minus(section.balance))
-  var sectors =
-    List.filled_by(sector_count, index => Sector { corners: could_be_farthest(corners, index) })
+
+  // Each half of a sector needs only some of the whole one's corners.
+  var sectors: List<Sector> = [Sector { corners }]
+  while sectors.size < sector_count {
+    width = 90 / F64(sectors.size)
+    sectors = List.filled_by(2 * sectors.size, index => Sector {
+      corners: could_be_farthest(sectors[index / 2].corners, F64(index) * width, width),
+    })
+  }
 
   // A wall's inner face curves away from the wood, so only its corners can be the farthest.
   outline = Outline.of(survey)
   for wall in walls_of(survey) {
     face = Face.of(wall, outline)
-    for index in sector_of(face.normal_at(face.from))..=sector_of(face.normal_at(face.to)) {
+    for index in sector_of(face.normals.0)..=sector_of(face.normals.1) {
       sectors[index.floor_mod(sector_count)].faces.push(face)
     }
   }
@@ -55,9 +62,8 @@ fn sector_of(toward: F64) -> Int {
 }
 
 // A corner that's behind another at both edges of a sector is behind it all the way across.
-fn could_be_farthest(corners: [Point], sector: Int) -> List<Point> {
-  first = Point.at(F64(sector) * sector_degrees, 1)
-  last = Point.at(F64(sector + 1) * sector_degrees, 1)
+fn could_be_farthest(corners: [Point], from: F64, width: F64) -> List<Point> {
+  (first, last) = (Point.at(from, 1), Point.at(from + width, 1))
   leader = corners.max_by(corner => corner.dot(first).abs()) else panic("there's wood")
   side = if leader.dot(first) < 0 { -1.0 } else { 1.0 }
   (at_first, at_last) = (side * leader.dot(first), side * leader.dot(last))
@@ -65,30 +71,34 @@ fn could_be_farthest(corners: [Point], sector: Int) -> List<Point> {
 }
 
 // The outside of a wall. Its radius is `radius` at `from`, and grows by `slope` each radian.
-data Face { from: F64, to: F64, radius: F64, slope: F64 }
+// `normals` are the ways that its two ends face.
+data Face { from: F64, to: F64, radius: F64, slope: F64, normals: (F64, F64) }
 
 fn Face.of(wall: Wall, outline: Outline) -> Face {
   (from, to) = (F64(wall.from), F64(wall.to))
-  radius = outline.radius_at(from)
-  Face { from, to, radius, slope: (outline.radius_at(to) - radius) / (to - from).to_radians() }
+  (radius, last_radius) = (outline.radius_at(from), outline.radius_at(to))
+  slope = (last_radius - radius) / (to - from).to_radians()
+  normals = (normal_of(from, radius, slope), normal_of(to, last_radius, slope))
+  Face { from, to, radius, slope, normals }
 }
 
 fn Face.radius_at(self, angle: F64) -> F64 { @radius + @slope * (angle - @from).to_radians() }
 
-// The way that it faces at an angle. This only ever turns clockwise along it.
-fn Face.normal_at(self, angle: F64) -> F64 {
-  angle - (@slope / @radius_at(angle)).atan().to_degrees()
+// The way that the outline faces at an angle. This only ever turns clockwise along a wall.
+fn normal_of(angle: F64, radius: F64, slope: F64) -> F64 {
+  angle - (slope / radius).atan().to_degrees()
 }
 
 // Where it faces squarely toward this angle or away from it, if it does anywhere.
 fn Face.point_facing(self, toward: F64) -> Point? {
-  (first, last) = (@normal_at(@from), @normal_at(@to))
+  (first, last) = @normals
   normal = first + (toward - first).floor_mod(180)
   if normal > last { return none }
   var angle = blend(@from, @to, (normal - first) / (last - first))
   for _ in 0..newton_steps {
     steepness = (@slope / @radius_at(angle)).powi(2)
-    angle -= (@normal_at(angle) - normal) / (1 + steepness / (1 + steepness))
+    angle -= (normal_of(angle, @radius_at(angle), @slope) - normal)
+      / (1 + steepness / (1 + steepness))
   }
 
   Point.at(angle, @radius_at(angle))
