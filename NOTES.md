@@ -26,7 +26,8 @@
 
    Those allowances go by the trunk's true curves, at every angle, so where my angles start doesn't
    change which directions tie. A direction is then named by a tenth of a degree: the lowest in its
-   dip, or one inside its stretch.
+   dip, or one inside its stretch. If two sharp dips nearly tie, the one that's truly lower is
+   named, even if the other has the lower tenth.
 
    The loss and the "if solid" figure are that direction's. The modulus is still the lowest of all,
    so a loss that's worked out from the two moduli can be about 0.05 of a point above the one shown.

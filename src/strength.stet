@@ -5,6 +5,9 @@ import ./ties { Tie, Ties, ties_of }
 
 pub const steps_per_degree = 10
 
+// A dip that's sharper than a step can have its lowest step this many steps from its bottom.
+const stray_steps = 5.0
+
 // Losses within this many points of each other count as the same.
 const same_loss = 0.01
 
@@ -92,6 +95,7 @@ fn one_to_name(tied: [Bending]) -> Bending {
 fn Assessment.tied_bendings(self, ties: [Tie]) -> List<Bending> {
   claim every tied in result { @bendings.any(bending => identical(bending, tied)) }
 
+  lowest = @bendings.find_min_by(bending => bending.modulus) else panic("there's a direction")
   var steps = List<Int>()
   for tie in ties {
     (from, to) = (tie.from * F64(steps_per_degree), tie.to * F64(steps_per_degree))
@@ -100,13 +104,16 @@ fn Assessment.tied_bendings(self, ties: [Tie]) -> List<Bending> {
     } else {
       around = @steps_between(from.floor(), to.ceil())
       steps.push(around.min_by(step => @bendings[step].modulus) else panic("a dip has a step"))
+      if @steps_between(from.floor() - stray_steps, to.ceil() + stray_steps).has(lowest) {
+        steps.push(lowest)
+      }
     }
   }
 
   steps.sorted().map(step => @bendings[step])
 }
 
-// The steps go on around, past the end.
+// The steps go on around, past either end.
 fn Assessment.steps_between(self, first: F64, last: F64) -> List<Int> {
   (some(from), some(to)) = (first.to_int(), last.to_int()) else panic("a step is a modest number")
   List.filled_by(to - from + 1, index => (from + index).floor_mod(@bendings.size))

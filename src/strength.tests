@@ -175,6 +175,12 @@ test "two directions that are 0.00106% apart don't tie, wherever the angles star
   expect assessment_of(text).weakest().printed_loss() == 7.2
 }
 
+test "a splinter is named by its lowest step, though that's not beside the bottom of its dip" {
+  splinter = "90.06 40 open\n90.07 40 40\n90.57 40 open"
+  assessment = assessment_of(every_step(60, _ => "40 open") + splinter)
+  expect assessment.weakest().toward == assessment.lowest().toward
+}
+
 // The next three tests draw trunks on both sides of an allowance, down to the last place that a
 // file can have. The thicknesses where they cross it come from a separate integration.
 type Nudge = Int where -200 <= it <= 200

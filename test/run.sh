@@ -39,6 +39,11 @@ expect_exit 0 "$PROGRAM" sunken
 expect_text out 'against 21206 if solid'
 expect_text out 'Radius raised      at 0.0°, '
 
+# As many, with a slight ridge every fifth of a degree, so that there are 900 dips to search.
+awk 'BEGIN { for (i = 0; i < 36000; i++) print i / 100, (i % 20 ? 30 : 30.001), 6 }' > ridged
+expect_exit 0 "$PROGRAM" ridged
+expect_text out 'Weakest direction  any'
+
 expect_exit 0 "$PROGRAM" --limit 50 --tolerance 3 largest
 expect_text out 'Cautious loss      65.6%, against 41.0% as measured'
 expect_text out 'Drill next         no gap stands out'
