@@ -69,8 +69,10 @@ Two mistakes can't be noticed, and either can give a reassuring figure:
 - Directions are equally weak if their moduli are within 0.001%, and the weakest is "any" if all are
   within 0.05%. That's judged between the tenths too, and doesn't depend on where your angles start.
   Only a trunk within the arithmetic's own rounding of an allowance may go either way. That limit is
-  a billionth of the modulus (0.0000001%), except on a mere sliver, which has lost 100.0% anyway.
-  The figures are taken at whole tenths, so another start can still move a loss's last digit.
+  a billionth of the modulus (0.0000001%). It can be more on a mere sliver, or where the outline
+  narrows so steeply beside a wound that a wall ends at the center.
+- The figures are taken at whole tenths of a degree, so another start can still move a loss's last
+  digit.
 
 The figure is about the section's shape alone. It says nothing of wind load, the wood's quality, or
 a thin wall's buckling or splitting, so it isn't a verdict that a tree is safe.
@@ -203,7 +205,7 @@ Only tested, though the rules above rely on much of it:
   lies, and that none of it is left out.
 - **Figures:** the formulas for the area, the balance point, the modulus and the percentage lost,
   and their rounding. Also directions between the steps, each gap's doubt and middle, passing over
-  narrow gaps, and listing the doubts after the thinnest gap.
+  narrow gaps, listing the doubts after the thinnest gap, and taking both from under the bark.
 - **Ties:** finding the directions that tie, and so that the weakest direction has the lowest
   modulus or ties with it. Also that the start doesn't change them, and the limit on rounding.
 - **Output:** every figure and line that isn't named above, including "Strength lost", the direction

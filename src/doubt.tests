@@ -1,4 +1,3 @@
-import arrays
 import ./plain_reader { Row, file_of }
 import ./polygon_model { Shape, doubtful_area }
 import ./trunks { Trunk, every_step, survey_of }
@@ -103,7 +102,9 @@ test "the thinnest thin gap comes first, and then the others by doubt" (
   rows = rows_of(holes, start)
   var thin = List<(F64, F64)>()
   for index, before in rows {
-    [from, to, after] = arrays.map([1, 2, 3], ahead => rows[(index + ahead) % rows.size])
+    from = rows[(index + 1) % rows.size]
+    to = rows[(index + 2) % rows.size]
+    after = rows[(index + 3) % rows.size]
     width = (to.angle - from.angle).floor_mod(360).round_to(6)
     ends = [(from, before), (to, after)]
     if width >= 20 and ends.all(((end, beyond)) => {

@@ -422,6 +422,14 @@ fn advice_in(text: Str) -> Text? {
   Text(try text.lines().first_where(line => line.starts_with("Drill next")))
 }
 
+test "a thin gap that's all bark isn't a place to drill" {
+  survey = survey_of(every_step(60, angle => if angle <= 60 { "30 1" } else { "30 15" }))
+  criteria = Criteria { limit: 100, tolerance: 15 }
+  expect advice_in(report(survey, criteria)) == "Drill next         at 30.0°, 90.0°, 330.0°"
+  expect advice_in(report(survey, criteria, trunk_under(1, survey)))
+    == "Drill next         at 90.0°, 330.0°"
+}
+
 test "with a bark, the judgment is the worse of those without it and with it subtracted by hand" (
   trunk: Trunk,
   depth: Depth,
