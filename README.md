@@ -39,8 +39,8 @@ can be in any order, one header may stand anywhere, and `#` starts a comment.
     300    42      24
 
 Readings must be at most 60° apart all the way around, so it takes at least six, and radii at most
-120° apart. The largest radius may be at most 4 times the smallest, as they're written, and a
-wound's counts too. A file is also refused if it has an impossible number, wood that's thicker than
+120° apart. The largest radius may be at most 4 times the smallest, as they're written. A wound's
+radius counts for both. A file is also refused if it has an impossible number, wood that's thicker than
 its radius, two readings at one angle, no sound wood, or a second header.
 
 Two mistakes can't be noticed, and either can give a reassuring figure:
@@ -72,7 +72,7 @@ Two mistakes can't be noticed, and either can give a reassuring figure:
   a billionth of the modulus (0.0000001%). It can be more on a mere sliver, or where the outline
   narrows so steeply beside a wound that a wall ends at the center.
 - The figures are taken at whole tenths of a degree, so another start can still move a loss's last
-  digit.
+  digit. That can tip a verdict that's just at the limit.
 
 The figure is about the section's shape alone. It says nothing of wind load, the wood's quality, or
 a thin wall's buckling or splitting, so it isn't a verdict that a tree is safe.
@@ -129,7 +129,7 @@ of the trunk is open, thinning can still lower the figure slightly, so a greater
 With `--bark`, both losses are also worked out for the trunk under the bark, as for a file with its
 numbers and with the same tolerance, and the report shows the greater of each. So the verdict is
 never more reassuring than without `--bark`, or than if you'd subtracted the bark by hand. "Drill
-next" goes by the trunk under the bark.
+next" goes by the trunk under the bark, even if it's the trunk as written that's undecided.
 
 **The cautious loss is no guarantee,** since a thinner spot can hide between two drillings.
 
