@@ -46,6 +46,15 @@ test "a refusal gives its reason and no figure" with scenarios {
   })
 }
 
+test "two wounds with no radius can leave too much of the outline unknown" with scenarios {
+  input = every_step(45, angle => if angle <= 45 { "open" } else { "30 5" })
+  with_tool(() => {
+    expect run_command("-", input: input) == refused(
+      "too sparse: no radius was given in the 135° from 315° to 90°: add one to a wound, so that radii are at most 120° apart"
+    )
+  })
+}
+
 test "two trees in one file are refused at the second header" with scenarios {
   shell = every_step(60, _ => "30 3")
   solid = "30 32 32\n90 32 32\n150 32 32\n210 32 32\n270 32 32\n330 32 32\n"
@@ -162,6 +171,13 @@ test "so is an option that's alone, repeated or without its value" with scenario
   expect_wrong_option(options, reason)
 }
 
+test "a file's name in place of the limit is a wrong limit" with scenarios {
+  with_tool(() => {
+    stderr = "trunk: --limit: must be a number from 0.1 to 100, in whole tenths (see --help)\n"
+    expect run_command("--limit tube") == CommandResult { exit_code: 2, stderr }
+  })
+}
+
 test "a limit doesn't change a refusal" with scenarios {
   with_tool(() => {
     input = every_step(90, _ => "30 30")
@@ -251,6 +267,11 @@ test "a trunk that's refused only under the bark gets no report" with scenarios 
     ),
     (lopsided, "11", "nothing is left of the radius of 11 on line 4"),
     (lopsided, "1000000", "nothing is left of the radius of 40 on line 1"),
+    (
+      Text("0 40 20\n300 12 open\n60 11 9\n120 40 20\n180 40 20\n240 40 20\n"),
+      "12",
+      "nothing is left of the radius of 12 on line 2",
+    ),
   )
 
   with_tool(() => {
