@@ -64,7 +64,7 @@ fn headline(assessment: Assessment, under_bark: UnderBark?) -> Text {
   weakest = assessment.weakest()
   greatest = assessment.greatest_loss()
   var text = "Strength lost      {loss(weakest)} in the weakest direction\n"
-  if assessment.is_even() {
+  if assessment.ties is :any_direction {
     text.add("Weakest direction  any, since it's equally strong every way\n")
   } else {
     text.add("Weakest direction  bending toward {both_ways(weakest.toward)}\n")

@@ -38,7 +38,7 @@ pub fn sketch(survey: Survey, assessment: Assessment) -> Text {
     }
   }
 
-  if not assessment.is_even() {
+  if assessment.ties is not :any_direction {
     toward = assessment.weakest().toward
     for angle in [toward, toward + 180] {
       canvas.draw(Point.at(angle, canvas.row_height * F64(middle_row)), '*')

@@ -84,7 +84,7 @@ test "each mark is in the cell that's 11 rows' length from the center in its dir
   // The balance point hides the center if they share a cell.
   (center_row, center_column) = (cells_with('+', rows) + cells_with('o', rows))[0]
   marks = cells_with('*', rows)
-  expect marks.size == if assessment.is_even() { 0 } else { 2 }
+  expect marks.size == if assessment.ties is :any_direction { 0 } else { 2 }
   for half_turns in 0..marks.size {
     radians = (assessment.weakest().toward + 180 * F64(half_turns)).to_radians()
     expect marks.any(((row, column)) => {

@@ -62,7 +62,7 @@ pub fn Assessment.weakest(self) -> Bending {
   claim @bendings.any(bending => identical(bending, result))
 
   // If the report says that any direction is the weakest, then none has lost more.
-  claim if @is_even() {
+  claim if @ties is :any_direction {
     every bending in @bendings { bending.percent_lost() <= result.percent_lost() }
   }
 
@@ -142,8 +142,6 @@ fn most_lost_of(bendings: [Bending]) -> Bending {
 
   bendings.max_by(bending => bending.percent_lost()) else panic("there's a direction")
 }
-
-pub fn Assessment.is_even(self) -> Bool { @ties is :everywhere }
 
 pub spec fn is_greatest(loss: Percent, bendings: [Bending]) -> Bool {
   bendings.any(bending => bending.printed_loss() == loss)

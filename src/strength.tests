@@ -14,14 +14,14 @@ test "a solid trunk has lost nothing" {
 test "a tube loses the fourth power of its hollow share, in every direction" {
   assessment = assessment_of(every_step(60, _ => "30 9"))
   expect assessment.weakest().percent_lost().round_to(4) == 24.01
-  expect assessment.is_even()
+  expect assessment.ties is :any_direction
 }
 
 test "the weakest direction is through the thin side, between two drillings" {
   assessment =
     assessment_of(every_step(45, angle => if angle is 45 | 90 { "30 2" } else { "30 15" }))
   expect assessment.weakest().toward == 67.5
-  expect not assessment.is_even()
+  expect assessment.ties is not :any_direction
 }
 
 test "it follows an off-center cavity to an angle that no drilling or midpoint has" {
@@ -97,12 +97,12 @@ test "of equally weak directions it's the one that has lost most, wherever the a
 }
 
 test "no direction stands out if all are within 0.05%, and one does just past that" {
-  (thickness, least, most, is_even) =
+  (thickness, least, most, is_any_direction) =
     each(("5.99", 0.0003, 0.0005, true), ("5.98", 0.0005, 0.001, false))
   text = every_step(60, angle => if angle == 0 { "30 {thickness}" } else { "30 6" })
   wood = Shape.of_wood(rows_in(text))
   expect least < wood.modulus(90) / wood.modulus(0) - 1 < most
-  expect assessment_of(text).is_even() == is_even
+  expect (assessment_of(text).ties is :any_direction) == is_any_direction
 }
 
 // Equal walls on one circle, with a wound after each. Since there are at least three, every
@@ -201,7 +201,7 @@ test "the weakest is any just when all are within 0.05%, from any start" (
   set_time_limit(120s)
   thickness = 5.988745 + Length.units(nudge)
   text = every_step(60, angle => if angle == 0 { "30 {thickness}" } else { "30 6" })
-  expect assessment_of(turned(text, F64(start) / 1000)).is_even() == (nudge >= 0)
+  expect (assessment_of(turned(text, F64(start) / 1000)).ties is :any_direction) == (nudge >= 0)
 }
 
 // Its lowest modulus is toward 38.05°, and it has lost the most at an end of the ties, 1° away.

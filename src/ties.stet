@@ -5,8 +5,8 @@ import ./smooth { Smooth }
 import ./start { from_own_start }
 import ./survey { Survey }
 
-// If the strongest direction is within this ratio of the weakest, neither stands out.
-const even_ratio = 1.0005
+// If the strongest direction is within this ratio of the weakest, the weakest is "any".
+const any_direction_ratio = 1.0005
 
 // Directions within this ratio of the weakest tie with it.
 const tie_ratio = 1.00001
@@ -22,7 +22,7 @@ const sample_count = 1800
 const sample_degrees = 180 / F64(sample_count)
 const halvings = 36
 
-pub type Ties = everywhere | at(List<Tie>)
+pub type Ties = any_direction | at(List<Tie>)
 
 // The bottom of one dip, or a level stretch. Its angles may go on past 180.
 pub data Tie { from: F64, to: F64, is_level: Bool }
@@ -32,7 +32,7 @@ data Sample { toward: F64, modulus: Modulus }
 pub fn ties_of(survey: Survey) -> Ties {
   turned = from_own_start(survey)
   smooth = Smooth.of(turned.survey)
-  :at(ties) = ties_among(samples_of(smooth), smooth) else return :everywhere
+  :at(ties) = ties_among(samples_of(smooth), smooth) else return :any_direction
   start = F64(turned.start)
   :at(ties.map(tie => Tie { ..tie, from: tie.from + start, to: tie.to + start }))
 }
@@ -83,12 +83,15 @@ fn ties_among(samples: [Sample], smooth: Smooth) -> Ties {
   // The limit is written out again here, so that a slip in a constant can't change the promise.
   claim any lowest in samples {
     samples.all(sample => lowest.modulus <= sample.modulus)
-      and (result is :everywhere)
+      and (result is :any_direction)
         == samples.all(sample => sample.modulus <= lowest.modulus * 1.0005)
   }
 
   bottom = samples.min_by(sample => sample.modulus) else panic("there are samples")
-  if samples.all(sample => sample.modulus <= bottom.modulus * even_ratio) { return :everywhere }
+  if samples.all(sample => sample.modulus <= bottom.modulus * any_direction_ratio) {
+    return :any_direction
+  }
+
   :at(ties_up_to(bottom.modulus * tie_ratio, samples, smooth))
 }
 
