@@ -5,7 +5,7 @@ import ./ties { Tie, Ties, ties_of }
 
 pub const steps_per_degree = 10
 
-// A dip that's sharper than a step can have its lowest step this many steps from its bottom.
+// How far the lowest step can be from the bottom of its dip.
 const stray_steps = 5.0
 
 // Losses within this many points of each other count as the same.
@@ -23,6 +23,7 @@ pub fn Bending.printed_loss(self) -> Percent {
   Percent.units((@percent_lost() * 10).round().to_int() else panic("a loss is a modest number"))
 }
 
+// Each of the bendings is one step further around than the last.
 pub data Assessment { wood: Section, solid: Section, bendings: List<Bending>, ties: Ties }
 
 pub fn assess(survey: Survey) -> Assessment {
@@ -95,29 +96,35 @@ fn one_to_name(tied: [Bending]) -> Bending {
 fn Assessment.tied_bendings(self, ties: [Tie]) -> List<Bending> {
   claim every tied in result { @bendings.any(bending => identical(bending, tied)) }
 
-  lowest = @bendings.find_min_by(bending => bending.modulus) else panic("there's a direction")
-  var steps = List<Int>()
-  for tie in ties {
-    (from, to) = (tie.from * F64(steps_per_degree), tie.to * F64(steps_per_degree))
-    if tie.is_level {
-      steps.append(@steps_between(from.ceil(), to.floor()))
-    } else {
-      around = @steps_between(from.floor(), to.ceil())
-      steps.push(around.min_by(step => @bendings[step].modulus) else panic("a dip has a step"))
-      if @steps_between(from.floor() - stray_steps, to.ceil() + stray_steps).has(lowest) {
-        steps.push(lowest)
-      }
-    }
-  }
+  lowest = @lowest()
+  var tied =
+    ties.flat_map(tie => if tie.is_level { @inside(tie) } else { [lowest_of(@covering(tie))] })
+  if ties.any(tie => @has_strayed_from(tie, lowest)) { tied.push(lowest) }
+  tied.sorted_by(bending => bending.toward)
+}
 
-  steps.sorted().map(step => @bendings[step])
+// A dip that's sharper than a step can have its lowest step a little way off, as a splinter's does.
+fn Assessment.has_strayed_from(self, tie: Tie, lowest: Bending) -> Bool {
+  not tie.is_level and @covering(tie, margin: stray_steps).any(near => near.toward == lowest.toward)
+}
+
+// The steps between a tie's ends.
+fn Assessment.inside(self, tie: Tie) -> List<Bending> {
+  @between(in_steps(tie.from).ceil(), in_steps(tie.to).floor())
+}
+
+// Those and the nearest step on each side, since a dip may fall between two, and `margin` more.
+fn Assessment.covering(self, tie: Tie, margin: F64 = 0) -> List<Bending> {
+  @between(in_steps(tie.from).floor() - margin, in_steps(tie.to).ceil() + margin)
 }
 
 // The steps go on around, past either end.
-fn Assessment.steps_between(self, first: F64, last: F64) -> List<Int> {
+fn Assessment.between(self, first: F64, last: F64) -> List<Bending> {
   (some(from), some(to)) = (first.to_int(), last.to_int()) else panic("a step is a modest number")
-  List.filled_by(to - from + 1, index => (from + index).floor_mod(@bendings.size))
+  List.filled_by(to - from + 1, index => @bendings[(from + index).floor_mod(@bendings.size)])
 }
+
+fn in_steps(angle: F64) -> F64 { angle * F64(steps_per_degree) }
 
 pub fn Assessment.lowest(self) -> Bending { lowest_of(@bendings) }
 
