@@ -37,32 +37,26 @@ pub fn ties_of(survey: Survey) -> Ties {
   :at(ties.map(tie => Tie { ..tie, from: tie.from + start, to: tie.to + start }))
 }
 
-// Half a turn, from the strongest direction around to itself. The sample that's nearest each dip or
-// peak is moved right to it.
+// Half a turn of directions, with each dip and peak among them.
 fn samples_of(smooth: Smooth) -> List<Sample> {
   evenly = List.filled_by(sample_count, index => sample_at(smooth, F64(index) * sample_degrees))
-  var samples = List.filled_by(sample_count, index => {
-    before = evenly[(index - 1).floor_mod(sample_count)].modulus
-    here = evenly[index].modulus
-    after = evenly[(index + 1) % sample_count].modulus
-    is_flat = max(before, max(here, after)) <= min(before, min(here, after)) * flat_ratio
-    if is_flat { return evenly[index] }
-    if before > here and here <= after { return narrow_in(smooth, evenly[index], (a, b) => a < b) }
-    if before < here and here >= after { return narrow_in(smooth, evenly[index], (a, b) => a > b) }
-    evenly[index]
-  })
-
-  top = copy (samples.max_by(sample => sample.modulus) else panic("there are samples"))
-  for edit sample in samples {
-    sample.toward = top.toward + (sample.toward - top.toward).floor_mod(180)
-  }
-
-  samples.sort_by(sample => sample.toward)
-  samples + [Sample { ..top, toward: top.toward + 180 }]
+  from_strongest(List.filled_by(sample_count, index => refined(smooth, evenly, index)))
 }
 
 fn sample_at(smooth: Smooth, toward: F64) -> Sample {
   Sample { toward, modulus: smooth.modulus(toward) }
+}
+
+// The sample that's nearest a dip or a peak is moved right to it. Any other stays where it is.
+fn refined(smooth: Smooth, evenly: [Sample], index: Int) -> Sample {
+  before = evenly[(index - 1).floor_mod(sample_count)].modulus
+  here = evenly[index].modulus
+  after = evenly[(index + 1) % sample_count].modulus
+  is_flat = max(before, max(here, after)) <= min(before, min(here, after)) * flat_ratio
+  if is_flat { return evenly[index] }
+  if before > here and here <= after { return narrow_in(smooth, evenly[index], (a, b) => a < b) }
+  if before < here and here >= after { return narrow_in(smooth, evenly[index], (a, b) => a > b) }
+  evenly[index]
 }
 
 // The best direction between a sample's two neighbors.
@@ -77,6 +71,17 @@ fn narrow_in(smooth: Smooth, near: Sample, is_better: fn(F64, F64) -> Bool) -> S
   }
 
   best
+}
+
+// In order from the strongest direction around to itself, so that no tie is cut in two.
+fn from_strongest(samples: [Sample]) -> List<Sample> {
+  top = samples.max_by(sample => sample.modulus) else panic("there are samples")
+  turned = samples.map(sample => Sample {
+    ..sample,
+    toward: top.toward + (sample.toward - top.toward).floor_mod(180),
+  })
+
+  turned.sorted_by(sample => sample.toward) + [Sample { ..top, toward: top.toward + 180 }]
 }
 
 fn ties_among(samples: [Sample], smooth: Smooth) -> Ties {
