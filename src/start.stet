@@ -1,6 +1,6 @@
 // Counts a trunk's angles from one of its own readings, so that nothing depends on where north is.
-import ./reading { Bearing, Reading, full_turn }
-import ./survey { Survey, gap_after }
+import ./reading { Bearing, Degrees, Length, Reading, full_turn }
+import ./survey { Gap, Survey, gap_after }
 
 // The survey is the same wherever the file's angles start. Its 0° is at `start` in the file.
 pub data Turned { start: Bearing, survey: Survey }
@@ -16,25 +16,46 @@ pub fn from_own_start(survey: Survey) -> Turned {
   Turned { start, survey: turned }
 }
 
-// The index from which the gaps, read clockwise, would come first in a dictionary. If several tie,
-// the trunk looks the same from each.
-fn own_start(readings: [Reading]) -> Int {
-  size = readings.size
-  keys = List.filled_by(size, index => {
-    gap = gap_after(readings, index)
-    (gap.width, gap.from.thickness(), gap.from.radius()?.units else 0)
-  })
+// What a gap looks like, whatever its angle: its width, and the thickness and radius at its start.
+type Look = (Degrees, Length, Int)
 
-  // When one of two starts loses, so does each that's in the part of it that matched.
-  var one = 0, other = 1, matched = 0
-  while one < size and other < size and matched < size {
-    (ours, theirs) = (keys[(one + matched) % size], keys[(other + matched) % size])
-    matched += 1
-    if ours == theirs { continue }
-    if ours > theirs { one += matched } else { other += matched }
+// Any reading would do as the start, so long as the choice goes by the trunk and not by north.
+fn own_start(readings: [Reading]) -> Int {
+  least_rotation(List.filled_by(readings.size, index => look_of(gap_after(readings, index))))
+}
+
+fn look_of(gap: Gap) -> Look {
+  (gap.width, gap.from.thickness(), gap.from.radius()?.units else 0)
+}
+
+// Read from each start in turn, a ring spells as many words as it has items. This gives the start
+// whose word would come first in a dictionary. If several tie, the ring looks the same from each.
+//
+// Comparing every start in full would take a billion steps on the largest file. So two candidates
+// are read side by side until they differ, and the greater is out. So is each start in the part of
+// it that matched, since the start that's as far into the other beats it at that same place.
+fn least_rotation<T: Ordered>(ring: [T]) -> Int {
+  var one = 0, other = 1
+  while max(one, other) < ring.size {
+    // If they never differ, the ring repeats, and each later start has been seen already.
+    matched = first_difference(ring, one, other) else break
+    if ring[(one + matched) % ring.size] > ring[(other + matched) % ring.size] {
+      one += matched + 1
+    } else {
+      other += matched + 1
+    }
+
     if one == other { other += 1 }
-    matched = 0
   }
 
   min(one, other)
+}
+
+// How many items match, reading around the ring from two starts. It's none if they all do.
+fn first_difference<T: Ordered>(ring: [T], one: Int, other: Int) -> Int? {
+  for offset in 0..ring.size {
+    if ring[(one + offset) % ring.size] != ring[(other + offset) % ring.size] { return offset }
+  }
+
+  none
 }

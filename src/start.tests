@@ -23,3 +23,13 @@ test "adding the start gives the file's angles back" (trunk: Trunk) {
       .map(reading => Reading { ..reading, bearing: (reading.bearing + turned.start) % full_turn })
       .sorted_by(reading => reading.bearing)
 }
+
+// There are few letters, so that long parts often match.
+type Letter = Int where 0 <= it <= 2
+type Word = List<Letter> where 1 <= it.size <= 12
+
+test "the least rotation is the first that comparing them all finds" (word: Word) {
+  ring = word + if each(false, true) { word } else { [] }
+  rotations = List.filled_by(ring.size, start => ring[start..] + ring[..start])
+  expect least_rotation(ring) == rotations.find_min_by(rotation => rotation)
+}
