@@ -176,7 +176,8 @@ Proved, for any run that doesn't crash:
 - **The weakest direction** is one of those that were found to tie. It has their lowest modulus,
   unless another has lost over 0.01 of a point more, and then it's the one that has lost the most.
   It's "any" exactly when all the moduli that the search for ties found are within 0.05%, and then
-  it's the direction that has lost the most of all.
+  it's the direction that has lost the most of all. Otherwise, each of those moduli that's in a tie
+  is within 0.001% of the lowest of them.
 - **The cautious section** has just the walls that its three rules give it. Each lies along a
   measured wall and is no thicker, and no wood is counted outside their angles.
 - **Under the bark,** the trunk has your readings with the bark taken off, and no others. It's
@@ -206,8 +207,8 @@ Only tested, though the rules above rely on much of it:
 - **Figures:** the formulas for the area, the balance point, the modulus and the percentage lost,
   and their rounding. Also directions between the steps, each gap's doubt and middle, passing over
   narrow gaps, listing the doubts after the thinnest gap, and taking both from under the bark.
-- **Ties:** finding the directions that tie, and so that the weakest direction has the lowest
-  modulus or ties with it. Also that the start doesn't change them, and the limit on rounding.
+- **Ties:** that the search misses no dip and no tie, and picking the tenths of a degree that stand
+  for each tie. Also that the start doesn't change them, and the limit on rounding.
 - **Output:** every figure and line that isn't named above, including "Strength lost", the direction
   as it's printed, where a wound starts and ends, "Drill next", the table and the sketch. Also the
   order of the lines, that `--bark` leaves the rest of them alone, and which radii and lines are

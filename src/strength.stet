@@ -110,12 +110,12 @@ fn Assessment.has_strayed_from(self, tie: Tie, lowest: Bending) -> Bool {
 
 // The steps between a tie's ends.
 fn Assessment.inside(self, tie: Tie) -> List<Bending> {
-  @between(in_steps(tie.from).ceil(), in_steps(tie.to).floor())
+  @between(in_steps(tie.from.toward).ceil(), in_steps(tie.to.toward).floor())
 }
 
 // Those and the nearest step on each side, since a dip may fall between two, and `margin` more.
 fn Assessment.covering(self, tie: Tie, margin: F64 = 0) -> List<Bending> {
-  @between(in_steps(tie.from).floor() - margin, in_steps(tie.to).ceil() + margin)
+  @between(in_steps(tie.from.toward).floor() - margin, in_steps(tie.to.toward).ceil() + margin)
 }
 
 // The steps go on around, past either end.

@@ -24,17 +24,23 @@ const halvings = 36
 
 pub type Ties = any_direction | at(List<Tie>)
 
-// The bottom of one dip, or a level stretch. Its angles may go on past 180.
-pub data Tie { from: F64, to: F64, is_level: Bool }
+// The bottom of one dip, or a level stretch.
+pub data Tie { from: Sample, to: Sample, is_level: Bool }
 
-data Sample { toward: F64, modulus: Modulus }
+pub data Sample { toward: Angle, modulus: Modulus }
+
+// The search can stray just outside its half turn. Then `from_strongest` adds up to another half,
+// and the trunk's own start up to a whole turn.
+pub type Angle = F64 where -1 <= it <= 721
+
+fn Sample.turned(self, degrees: F64) -> Sample { Sample { ..self, toward: @toward + degrees } }
 
 pub fn ties_of(survey: Survey) -> Ties {
   turned = from_own_start(survey)
   smooth = Smooth.of(turned.survey)
   :at(ties) = ties_among(samples_of(smooth), smooth) else return :any_direction
   start = F64(turned.start)
-  :at(ties.map(tie => Tie { ..tie, from: tie.from + start, to: tie.to + start }))
+  :at(ties.map(tie => Tie { ..tie, from: tie.from.turned(start), to: tie.to.turned(start) }))
 }
 
 // Half a turn of directions, with each dip and peak among them.
@@ -75,21 +81,48 @@ fn narrow_in(smooth: Smooth, near: Sample, is_better: fn(F64, F64) -> Bool) -> S
 
 // In order from the strongest direction around to itself, so that no tie is cut in two.
 fn from_strongest(samples: [Sample]) -> List<Sample> {
+  claim is_in_order(result)
+
   top = samples.max_by(sample => sample.modulus) else panic("there are samples")
   turned = samples.map(sample => Sample {
     ..sample,
     toward: top.toward + (sample.toward - top.toward).floor_mod(180),
   })
 
-  turned.sorted_by(sample => sample.toward) + [Sample { ..top, toward: top.toward + 180 }]
+  prove every sample in turned { sample.toward <= top.toward + 180 }
+  turned.sorted_by(sample => sample.toward) + [top.turned(180)]
+}
+
+spec fn is_in_order(samples: [Sample]) -> Bool {
+  every later in 0..samples.size {
+    every earlier in 0..later { samples[earlier].toward <= samples[later].toward }
+  }
+}
+
+// Whether a tie's ends are within the limit, and so is each sample between them. A billionth of a
+// degree is allowed for rounding.
+spec fn is_within(tie: Tie, limit: F64, samples: [Sample]) -> Bool {
+  tie.from.modulus <= limit and tie.to.modulus <= limit and every sample in samples {
+    if tie.from.toward + 1e-9 < sample.toward < tie.to.toward - 1e-9 { sample.modulus <= limit }
+  }
 }
 
 fn ties_among(samples: [Sample], smooth: Smooth) -> Ties {
-  // The limit is written out again here, so that a slip in a constant can't change the promise.
+  proved require is_in_order(samples)
+
+  // The limits are written out again here, so that a slip in a constant can't change the promise.
   claim any lowest in samples {
     samples.all(sample => lowest.modulus <= sample.modulus)
       and (result is :any_direction)
         == samples.all(sample => sample.modulus <= lowest.modulus * 1.0005)
+  }
+
+  // Every tie is within 0.001% of the lowest modulus that was found.
+  claim if result is :at(ties) {
+    any lowest in samples {
+      samples.all(sample => lowest.modulus <= sample.modulus)
+        and ties.all(tie => is_within(tie, lowest.modulus * 1.00001, samples))
+    }
   }
 
   bottom = samples.min_by(sample => sample.modulus) else panic("there are samples")
@@ -97,44 +130,78 @@ fn ties_among(samples: [Sample], smooth: Smooth) -> Ties {
     return :any_direction
   }
 
-  :at(ties_up_to(bottom.modulus * tie_ratio, samples, smooth))
+  limit = bottom.modulus * tie_ratio
+  :at(runs_up_to(limit, samples).flat_map(run => ties_in(run, limit, samples, smooth)))
 }
 
-// The first sample and the last are the strongest, so neither is in a tie.
-fn ties_up_to(limit: F64, samples: [Sample], smooth: Smooth) -> List<Tie> {
-  // `edges` has the start of the current run of ties, and each peak in it so far.
-  var ties = List<Tie>(), edges = List<F64>()
-  for index, here in samples {
-    if here.modulus > limit { continue }
-    (before, after) = (samples[index - 1], samples[index + 1])
-    if before.modulus > limit {
-      edges.push(end_of_ties(smooth, limit, here.toward, before.toward))
-    }
+// Neighboring samples, by their indexes.
+data Run { first: Int, last: Int }
 
-    if max(before.modulus, after.modulus) <= here.modulus * flat_ratio { edges.push(here.toward) }
-    if after.modulus > limit {
-      edges.push(end_of_ties(smooth, limit, here.toward, after.toward))
-      ties.append(ties_between(edges))
-      edges.clear()
+spec fn is_run(run: Run, limit: F64, samples: [Sample]) -> Bool {
+  0 <= run.first <= run.last < samples.size
+    and every index in run.first..=run.last { samples[index].modulus <= limit }
+}
+
+// The first sample and the last are the strongest, so each run has a stronger one on both sides.
+fn runs_up_to(limit: F64, samples: [Sample]) -> List<Run> {
+  claim every run in result { is_run(run, limit, samples) }
+
+  var runs = List<Run>(), first = 0
+  for index, sample in samples {
+    invariant 0 <= first <= index and every at in first..index { samples[at].modulus <= limit }
+
+    if sample.modulus <= limit { continue }
+    if first < index { runs.push(Run { first, last: index - 1 }) }
+    first = index + 1
+  }
+
+  runs
+}
+
+// A run that's too short to be a level stretch is cut into dips at its peaks.
+fn ties_in(run: Run, limit: F64, samples: [Sample], smooth: Smooth) -> List<Tie> {
+  proved require is_in_order(samples), is_run(run, limit, samples)
+  claim every tie in result { is_within(tie, limit, samples) }
+
+  var from = end_of_ties(smooth, limit, samples[run.first], samples[run.first - 1])
+  to = end_of_ties(smooth, limit, samples[run.last], samples[run.last + 1])
+  if to.toward - from.toward >= level_degrees { return [Tie { from, to, is_level: true }] }
+
+  var dips = List<Tie>()
+  for index in run.first..run.last + 1 {
+    invariant from.modulus <= limit and from.toward >= samples[run.first - 1].toward - 1e-10
+    invariant every dip in dips { is_within(dip, limit, samples) }
+
+    if is_peak(samples, index) {
+      dips.push(Tie { from, to: samples[index], is_level: false })
+      from = samples[index]
     }
   }
 
-  ties
+  dips + [Tie { from, to, is_level: false }]
 }
 
-// A run that's too short to be a level stretch has a dip between each edge and the next.
-fn ties_between(edges: [F64]) -> List<Tie> {
-  [from, .., to] = edges else panic("a run has two ends")
-  if to - from >= level_degrees { return [Tie { from, to, is_level: true }] }
-  List.filled_by(edges.size - 1, at => Tie { from: edges[at], to: edges[at + 1], is_level: false })
+fn is_peak(samples: [Sample], index: Int) -> Bool {
+  max(samples[index - 1].modulus, samples[index + 1].modulus) <= samples[index].modulus * flat_ratio
 }
 
 // Where the modulus passes the limit, between a direction that ties and one that doesn't.
-fn end_of_ties(smooth: Smooth, limit: F64, tied: F64, stronger: F64) -> F64 {
-  var end = tied, reach = stronger - tied
-  for _ in 0..halvings {
+fn end_of_ties(smooth: Smooth, limit: F64, tied: Sample, stronger: Sample) -> Sample {
+  spec least = min(tied.toward, stronger.toward)
+  spec most = max(tied.toward, stronger.toward)
+  proved require tied.modulus <= limit
+  claim result.modulus <= limit and least - 1e-10 <= result.toward <= most + 1e-10
+
+  var end = tied, reach = stronger.toward - tied.toward
+  for done in 0..halvings {
+    spec rounding = F64(done + 1) * 1e-12
+
+    invariant least - rounding <= end.toward <= most + rounding
+    invariant least - rounding <= end.toward + reach <= most + rounding
+
     reach /= 2
-    if smooth.modulus(end + reach) <= limit { end += reach }
+    tried = sample_at(smooth, end.toward + reach)
+    if tried.modulus <= limit { end = tried }
   }
 
   end

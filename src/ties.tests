@@ -12,7 +12,7 @@ test "four equal posts tie right across, and are level stretches if that makes 2
   :at(ties) = ties_of(survey_of(text)) else panic("the posts stand out")
   expect ties.all(tie => tie.is_level == is_level)
   expect ties
-    .sum(tie => tie.to - tie.from)
+    .sum(tie => tie.to.toward - tie.from.toward)
     .is_near(2 * (width + 2 * (1 / 1.00001).acos().to_degrees()), 1e-7)
 }
 
@@ -34,7 +34,8 @@ test "a direction is in a tie just when it's within 0.001% of the lowest" (trunk
   }
 
   for sample in samples + [lowest] {
-    expect ties.any(tie => (sample.toward - tie.from).floor_mod(180) <= tie.to - tie.from)
-      == (sample.modulus <= lowest.modulus * 1.00001)
+    expect ties.any(
+      tie => (sample.toward - tie.from.toward).floor_mod(180) <= tie.to.toward - tie.from.toward
+    ) == (sample.modulus <= lowest.modulus * 1.00001)
   }
 }
