@@ -4,7 +4,7 @@ import ./strength { Assessment, Percent, assess, greatest_printed_loss, is_great
 import ./survey { Radius, Survey, radii_in }
 
 // The trunk with this much bark taken off.
-pub data UnderBark { bark: Bark, survey: Survey, assessment: Assessment }
+pub data UnderBark { bark: Bark, assessment: Assessment }
 
 // The greatest loss in any direction, as it's printed.
 pub fn UnderBark.loss(self) -> Percent {
@@ -41,12 +41,10 @@ pub fn trunk_under(bark: Bark, survey: Survey) -> UnderBark {
   claim if succeeds {
     result.bark == bark
       and survey_under(bark, survey) returns inner
-      and result.survey == inner
       and identical(result.assessment, assess(inner))
   }
 
-  peeled = survey_under(bark, survey)
-  UnderBark { bark, assessment: assess(peeled), survey: peeled }
+  UnderBark { bark, assessment: assess(survey_under(bark, survey)) }
 }
 
 // The trunk under the bark has to pass the same checks as any file.

@@ -3,7 +3,8 @@
 import ./outline { Outline }
 import ./reading { Bearing, Degrees, Length, Reading, full_turn }
 import ./section { Section }
-import ./survey { Gap, Survey, gap_after }
+import ./strength { Assessment }
+import ./survey { Gap, gap_after }
 import ./walls { Wall, cautious_wall_in, wall_in }
 
 const min_width: Degrees = 2
@@ -41,17 +42,17 @@ spec fn describes(thin: ThinGap, gap: Gap) -> Bool {
     and thin.middle == middle_of(gap)
 }
 
-pub fn where_to_drill(survey: Survey, solid_area: F64) -> List<Bearing> {
+pub fn where_to_drill(assessment: Assessment) -> List<Bearing> {
   // If there's a thin gap, the thinnest is first, whatever its doubt.
-  spec thin = thin_gaps_of(survey.readings)
+  spec thin = thin_gaps_of(assessment.survey.readings)
   claim thin.is_empty() or any first in thin {
     result.first() == first.middle and every other in thin {
       first.total < other.total or first.total == other.total and first.middle <= other.middle
     }
   }
 
-  thinnest = thin_gaps_of(survey.readings).min_by(gap => (gap.total, gap.middle))
-  doubtful = most_doubtful(doubts_of(survey, solid_area)).map(doubt => doubt.middle)
+  thinnest = thin_gaps_of(assessment.survey.readings).min_by(gap => (gap.total, gap.middle))
+  doubtful = most_doubtful(doubts_of(assessment)).map(doubt => doubt.middle)
   first = thinnest?.middle else return doubtful
   var places = [first] + doubtful.filter(middle => middle != first)
   places.truncate(max_places)
@@ -104,14 +105,18 @@ fn is_thinner(end: Reading, beyond: Reading) -> Bool {
 }
 
 // One for each gap that's wide enough to drill in.
-fn doubts_of(survey: Survey, solid_area: F64) -> List<Doubt> {
+fn doubts_of(assessment: Assessment) -> List<Doubt> {
+  survey = assessment.survey
   outline = Outline.of(survey)
   var doubts = List<Doubt>()
   for index in 0..survey.readings.size {
     gap = gap_after(survey.readings, index)
     if gap.width < min_width { continue }
     area = area_of(wall_in(gap), outline) - area_of(cautious_wall_in(gap, 0), outline)
-    doubts.push(Doubt { middle: middle_of(gap), share: rounded(100 * area / solid_area) })
+    doubts.push(Doubt {
+      middle: middle_of(gap),
+      share: rounded(100 * area / assessment.solid.area),
+    })
   }
 
   doubts

@@ -1,12 +1,12 @@
 import ./plain_reader { Row, file_of }
 import ./polygon_model { Shape, doubtful_area }
+import ./strength { assess }
 import ./trunks { Trunk, every_step, survey_of }
 
 fn places_in(text: Str) -> List<(F64, F64)> {
-  survey = survey_of(text)
-  solid_area = Section.if_solid(survey).area
-  doubts = doubts_of(survey, solid_area)
-  where_to_drill(survey, solid_area).map(middle => {
+  assessment = assess(survey_of(text))
+  doubts = doubts_of(assessment)
+  where_to_drill(assessment).map(middle => {
     doubt = doubts.first_where(doubt => doubt.middle == middle) else panic("it's a gap's middle")
     (F64(middle), F64(doubt.share))
   })
@@ -52,7 +52,7 @@ test "each gap's doubt is the polygon model's" (trunk: Trunk) {
   rows = trunk.rows().sorted_by(row => row.angle)
   survey = survey_of(file_of(rows))
   solid = Shape.if_solid(rows)
-  var doubts = doubts_of(survey, Section.if_solid(survey).area)
+  var doubts = doubts_of(assess(survey))
   for index, row in rows {
     width = (rows[(index + 1) % rows.size].angle - row.angle).floor_mod(360).round_to(6)
     if width < 2 { continue }
@@ -119,9 +119,7 @@ test "the thinnest thin gap comes first, and then the others by doubt" (
   survey = survey_of(file_of(rows))
   var expected = List<F64>()
   if thin.min_by(gap => gap) is some((_, middle)) { expected.push(middle) }
-  for doubt in most_doubtful(doubts_of(survey, Section.if_solid(survey).area)) {
-    expected.push_unique(F64(doubt.middle))
-  }
+  for doubt in most_doubtful(doubts_of(assess(survey))) { expected.push_unique(F64(doubt.middle)) }
 
   expect places_in(file_of(rows)).map(place => place.0) == expected.first_items(3)
 }

@@ -3,7 +3,6 @@ import ./bark { UnderBark }
 import ./reading { Tolerance }
 import ./section { Section }
 import ./strength { Assessment, Bending, Percent, greatest_printed_loss, is_greatest }
-import ./survey { Survey }
 
 pub type Limit = Percent where 0.1 <= it <= 100
 
@@ -22,15 +21,14 @@ pub table Verdict | words: Str {
 pub data Judgment { measured: Percent, cautious: Percent, verdict: Verdict }
 
 pub fn judge(
-  survey: Survey,
   assessment: Assessment,
   criteria: Criteria,
   under_bark: UnderBark? = none,
 ) -> Judgment {
   // Each loss is the greater of the two trunks'.
-  spec written = losses_of(survey, assessment, criteria.tolerance)
+  spec written = losses_of(assessment, criteria.tolerance)
   claim if under_bark is some(inner) {
-    peeled = losses_of(inner.survey, inner.assessment, criteria.tolerance)
+    peeled = losses_of(inner.assessment, criteria.tolerance)
     result.measured == max(written.measured, peeled.measured)
       and result.cautious == max(written.cautious, peeled.cautious)
   } else {
@@ -51,9 +49,9 @@ pub fn judge(
     inner.loss() <= result.cautious and (inner.loss() < criteria.limit or result.verdict == :over)
   }
 
-  var losses = losses_of(survey, assessment, criteria.tolerance)
+  var losses = losses_of(assessment, criteria.tolerance)
   if under_bark is some(inner) {
-    peeled = losses_of(inner.survey, inner.assessment, criteria.tolerance)
+    peeled = losses_of(inner.assessment, criteria.tolerance)
     losses.measured = max(losses.measured, peeled.measured)
     losses.cautious = max(losses.cautious, peeled.cautious)
   }
@@ -75,15 +73,10 @@ spec fn is_more_reassuring(one: Verdict, other: Verdict) -> Bool {
 }
 
 // Giving the bark is never more reassuring than leaving it out, or than subtracting it by hand.
-pub proof fn bark_never_reassures(
-  survey: Survey,
-  assessment: Assessment,
-  criteria: Criteria,
-  inner: UnderBark,
-) {
-  claim if judge(survey, assessment, criteria, inner) returns given
-      and judge(survey, assessment, criteria) returns left_out
-      and judge(inner.survey, inner.assessment, criteria) returns by_hand {
+pub proof fn bark_never_reassures(assessment: Assessment, criteria: Criteria, inner: UnderBark) {
+  claim if judge(assessment, criteria, inner) returns given
+      and judge(assessment, criteria) returns left_out
+      and judge(inner.assessment, criteria) returns by_hand {
     not is_more_reassuring(given.verdict, left_out.verdict)
       and not is_more_reassuring(given.verdict, by_hand.verdict)
   }
@@ -92,30 +85,25 @@ pub proof fn bark_never_reassures(
 // One trunk's losses.
 data Losses { measured: Percent, cautious: Percent }
 
-fn losses_of(survey: Survey, assessment: Assessment, tolerance: Tolerance) -> Losses {
+fn losses_of(assessment: Assessment, tolerance: Tolerance) -> Losses {
   claim is_greatest(result.measured, assessment.bendings)
-  claim result.cautious
-    == max(result.measured, loss_of_cautious_section(survey, assessment, tolerance))
+  claim result.cautious == max(result.measured, loss_of_cautious_section(assessment, tolerance))
 
   measured = greatest_printed_loss(assessment.bendings)
 
   // Less wood can have a higher modulus, if what's gone was the farthest.
-  cautious = max(measured, loss_of_cautious_section(survey, assessment, tolerance))
+  cautious = max(measured, loss_of_cautious_section(assessment, tolerance))
   Losses { measured, cautious }
 }
 
-fn loss_of_cautious_section(
-  survey: Survey,
-  assessment: Assessment,
-  tolerance: Tolerance,
-) -> Percent {
+fn loss_of_cautious_section(assessment: Assessment, tolerance: Tolerance) -> Percent {
   // It's the greatest over the same directions, and against the same solid outline.
-  claim match Section.cautious(survey, tolerance) {
+  claim match Section.cautious(assessment.survey, tolerance) {
     some(left) => is_greatest(result, bendings_of(left, assessment))
     none => result == 100
   }
 
-  section = Section.cautious(survey, tolerance) else return 100
+  section = Section.cautious(assessment.survey, tolerance) else return 100
   greatest_printed_loss(bendings_of(section, assessment))
 }
 

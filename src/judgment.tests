@@ -5,8 +5,7 @@ import ./strength { assess }
 import ./trunks { Overread, Thousandths, Trunk, every_step, survey_of }
 
 fn judgment_of(text: Str, limit: Limit, tolerance: Tolerance = 0) -> Judgment {
-  survey = survey_of(text)
-  judge(survey, assess(survey), Criteria { limit, tolerance })
+  judge(assess(survey_of(text)), Criteria { limit, tolerance })
 }
 
 // A tube loses the fourth power of its hollow's share: 24.01% here, and 40.96% with a wall of 6.
@@ -33,7 +32,7 @@ test "the trunk under the bark counts toward both losses" {
     (Criteria { limit: 31.7, tolerance: 3 }, Percent(54), Verdict.undecided),
   )
 
-  expect judge(survey, assess(survey), criteria, trunk_under(2, survey))
+  expect judge(assess(survey), criteria, trunk_under(2, survey))
     == Judgment { measured: 31.6, cautious, verdict }
 }
 
@@ -44,7 +43,7 @@ test "the losses as written stand if they're the greater" {
   survey = survey_of(text)
   inner = trunk_under(2, survey)
   expect inner.loss() < judgment_of(text, 50).measured
-  expect judge(survey, assess(survey), Criteria { limit: 50 }, inner) == judgment_of(text, 50)
+  expect judge(assess(survey), Criteria { limit: 50 }, inner) == judgment_of(text, 50)
 }
 
 test "with no wood left, the cautious loss is 100%, which is under no limit" {
@@ -71,7 +70,7 @@ test "if the cautious section is stronger for losing a ridge, the loss as measur
   shares =
     List.filled_by(1800, step => shape.modulus(F64(step) / 10) / solid.modulus(F64(step) / 10))
   expect shares.min() is some(least) and least.is_near(1 - 0.344, 0.0005)
-  expect loss_of_cautious_section(survey_of(text), assess(survey_of(text)), 0) == 34.4
+  expect loss_of_cautious_section(assess(survey_of(text)), 0) == 34.4
   expect judgment_of(text, 35) == Judgment { measured: 37.1, cautious: 37.1, verdict: :over }
 }
 
@@ -92,7 +91,7 @@ test "the cautious loss is the polygon model's" (trunk: Trunk, overread: Overrea
   rows = trunk.rows()
   survey = survey_of(file_of(rows))
   assessment = assess(survey)
-  loss = F64(loss_of_cautious_section(survey, assessment, overread.tolerance))
+  loss = F64(loss_of_cautious_section(assessment, overread.tolerance))
   shape = Shape.cautious(rows, F64(overread.tolerance)) else {
     expect loss == 100
     return
@@ -139,8 +138,8 @@ test "the cautious loss doesn't jump when the tolerance takes the last of any wa
 
   assessment = assess(survey)
   for reading in survey.readings.filter(reading => not reading.is_wound()) {
-    skin = loss_of_cautious_section(survey, assessment, reading.thickness() - 0.000001)
-    gone = loss_of_cautious_section(survey, assessment, reading.thickness())
+    skin = loss_of_cautious_section(assessment, reading.thickness() - 0.000001)
+    gone = loss_of_cautious_section(assessment, reading.thickness())
 
     // That's one in the last digit that's shown.
     expect (gone - skin).abs() <= 0.1

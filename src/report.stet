@@ -34,7 +34,7 @@ spec fn shows_under_bark(text: Str, inner: UnderBark) -> Bool {
 pub fn report(survey: Survey, criteria: Criteria? = none, under_bark: UnderBark? = none) -> Text {
   claim shows_lowest_modulus(result, assess(survey).bendings)
   claim if criteria is some(given) {
-    shows_judgment(result, judge(survey, assess(survey), given, under_bark))
+    shows_judgment(result, judge(assess(survey), given, under_bark))
   }
 
   claim if under_bark is some(inner) { shows_under_bark(result, inner) }
@@ -42,16 +42,12 @@ pub fn report(survey: Survey, criteria: Criteria? = none, under_bark: UnderBark?
   assessment = assess(survey)
   var opening = headline(assessment, under_bark)
   if criteria is some(given) {
-    opening.add("\n{against_limit(survey, assessment, given, under_bark)}")
+    opening.add("\n{against_limit(assessment, given, under_bark)}")
   }
 
-  [
-    opening,
-    details(survey, assessment),
-    direction_table(assessment),
-    sketch(survey, assessment),
-    footnote,
-  ].join("\n")
+  [opening, details(assessment), direction_table(assessment), sketch(assessment), footnote].join(
+    "\n"
+  )
 }
 
 const footnote: Text =
@@ -98,26 +94,17 @@ fn headline(assessment: Assessment, under_bark: UnderBark?) -> Text {
   text
 }
 
-fn against_limit(
-  survey: Survey,
-  assessment: Assessment,
-  criteria: Criteria,
-  under_bark: UnderBark?,
-) -> Text {
-  claim shows_judgment(result, judge(survey, assessment, criteria, under_bark))
+fn against_limit(assessment: Assessment, criteria: Criteria, under_bark: UnderBark?) -> Text {
+  claim shows_judgment(result, judge(assessment, criteria, under_bark))
 
-  judgment = judge(survey, assessment, criteria, under_bark)
+  judgment = judge(assessment, criteria, under_bark)
   limit = exact(criteria.limit)
   var text = "Limit              {limit}%, with a tolerance of {exact(criteria.tolerance)}\n"
   text.add("Cautious loss      {judgment.cautious}%, against {judgment.measured}% as measured\n")
   text.add("Verdict            {judgment.verdict.words}\n")
   if judgment.verdict == :undecided {
-    middles = match under_bark {
-      some(inner) => where_to_drill(inner.survey, inner.assessment.solid.area)
-      none => where_to_drill(survey, assessment.solid.area)
-    }
-
-    places = middles.map(middle => bearing(F64(middle)))
+    judged = if under_bark is some(inner) { inner.assessment } else { assessment }
+    places = where_to_drill(judged).map(middle => bearing(F64(middle)))
     advice = if places.is_empty() { "no gap stands out" } else { "at {places.join(", ")}" }
     text.add("Drill next         {advice}\n")
   }
@@ -125,7 +112,8 @@ fn against_limit(
   text
 }
 
-fn details(survey: Survey, assessment: Assessment) -> Text {
+fn details(assessment: Assessment) -> Text {
+  survey = assessment.survey
   least = survey.smallest_radius()
   most = survey.largest_radius()
   range = if least == most { exact(least) } else { "{exact(least)} to {exact(most)}" }

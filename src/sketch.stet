@@ -2,7 +2,6 @@
 import ./outline { Outline, blend }
 import ./section { Point, Ray }
 import ./strength { Assessment }
-import ./survey { Survey }
 import ./walls { openings_of }
 
 // The largest radius, in rows. A character is about twice as tall as it's wide.
@@ -20,15 +19,15 @@ const wound_steps_per_degree = 4
 const legend =
   "North is up.  # wood  . hollow  x wound  + center  o balance point  * weakest direction"
 
-pub fn sketch(survey: Survey, assessment: Assessment) -> Text {
-  radius = survey.largest_radius()
+pub fn sketch(assessment: Assessment) -> Text {
+  radius = assessment.survey.largest_radius()
   var canvas = Canvas.new(F64(radius) / F64(radius_rows))
   for ray in assessment.solid.rays { canvas.draw_ray(ray, '.') }
   for ray in assessment.wood.rays { canvas.draw_ray(ray, '#') }
 
   // Wounds are drawn over the wood, so that one which is narrower than a cell still shows as open.
-  outline = Outline.of(survey)
-  for opening in openings_of(survey) {
+  outline = Outline.of(assessment.survey)
+  for opening in openings_of(assessment.survey) {
     middle = blend(F64(opening.from), F64(opening.to), 0.5)
     canvas.draw_ray(Ray { outer: Point.at(middle, outline.radius_at(middle)), inner: center }, '.')
     steps = (opening.to - opening.from).to_int(:up) * wound_steps_per_degree

@@ -23,10 +23,19 @@ pub fn Bending.printed_loss(self) -> Percent {
   Percent.units((@percent_lost() * 10).round().to_int() else panic("a loss is a modest number"))
 }
 
-// Each of the bendings is one step further around than the last.
-pub data Assessment { wood: Section, solid: Section, bendings: List<Bending>, ties: Ties }
+// A trunk, with all that's been worked out about it. Only `assess` makes one, so its parts belong
+// together. Each of the bendings is one step further around than the last.
+pub type Assessment {
+  pub readonly survey: Survey,
+  pub readonly wood: Section,
+  pub readonly solid: Section,
+  pub readonly bendings: List<Bending>,
+  pub readonly ties: Ties,
+}
 
 pub fn assess(survey: Survey) -> Assessment {
+  claim result.survey == survey
+
   // Every tenth of a degree is tried, wherever the drillings were.
   claim result.bendings.size == 1800
   claim every step, bending in result.bendings { identical(bending.toward, F64(step) / 10) }
@@ -53,7 +62,7 @@ pub fn assess(survey: Survey) -> Assessment {
     })
   }
 
-  Assessment { wood, solid, bendings, ties: ties_of(survey) }
+  Assessment { survey, wood, solid, bendings, ties: ties_of(survey) }
 }
 
 // Two directions can be equally weak and yet have lost different shares, if the outline differs
