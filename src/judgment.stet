@@ -18,7 +18,9 @@ pub table Verdict | words: Str {
 }
 
 // Both losses are as they're printed.
-pub data Judgment { measured: Percent, cautious: Percent, verdict: Verdict }
+pub data Losses { measured: Percent, cautious: Percent }
+
+pub data Judgment { losses: Losses, verdict: Verdict }
 
 pub fn judge(
   assessment: Assessment,
@@ -29,43 +31,50 @@ pub fn judge(
   spec written = losses_of(assessment, criteria.tolerance)
   claim if under_bark is some(inner) {
     peeled = losses_of(inner.assessment, criteria.tolerance)
-    result.measured == max(written.measured, peeled.measured)
-      and result.cautious == max(written.cautious, peeled.cautious)
+    result.losses.measured == max(written.measured, peeled.measured)
+      and result.losses.cautious == max(written.cautious, peeled.cautious)
   } else {
-    result.measured == written.measured and result.cautious == written.cautious
+    result.losses == written
   }
 
-  claim (result.verdict == :over) == (result.measured >= criteria.limit)
-  claim (result.verdict == :under) == (result.cautious < criteria.limit)
+  claim (result.verdict == :over) == (result.losses.measured >= criteria.limit)
+  claim (result.verdict == :under) == (result.losses.cautious < criteria.limit)
 
   // Neither the cautious loss nor the verdict is ever more reassuring than some direction's loss.
-  claim every bending in assessment.bendings { bending.printed_loss() <= result.cautious }
+  claim every bending in assessment.bendings { bending.printed_loss() <= result.losses.cautious }
   claim every bending in assessment.bendings {
     if bending.printed_loss() >= criteria.limit { result.verdict != :under }
   }
 
   // Nor than the loss under the bark, which is in the same report.
   claim if under_bark is some(inner) {
-    inner.loss() <= result.cautious and (inner.loss() < criteria.limit or result.verdict == :over)
+    inner.loss() <= result.losses.cautious
+      and (inner.loss() < criteria.limit or result.verdict == :over)
   }
 
   var losses = losses_of(assessment, criteria.tolerance)
   if under_bark is some(inner) {
-    peeled = losses_of(inner.assessment, criteria.tolerance)
-    losses.measured = max(losses.measured, peeled.measured)
-    losses.cautious = max(losses.cautious, peeled.cautious)
+    losses = greater_of_each(losses, losses_of(inner.assessment, criteria.tolerance))
   }
 
-  Losses { measured, cautious } = losses
-  verdict: Verdict = if measured >= criteria.limit {
+  Judgment { losses, verdict: verdict_on(losses, criteria.limit) }
+}
+
+fn greater_of_each(one: Losses, other: Losses) -> Losses {
+  Losses {
+    measured: max(one.measured, other.measured),
+    cautious: max(one.cautious, other.cautious),
+  }
+}
+
+fn verdict_on(losses: Losses, limit: Limit) -> Verdict {
+  if losses.measured >= limit {
     :over
-  } else if cautious < criteria.limit {
+  } else if losses.cautious < limit {
     :under
   } else {
     :undecided
   }
-
-  Judgment { measured, cautious, verdict }
 }
 
 spec fn is_more_reassuring(one: Verdict, other: Verdict) -> Bool {
@@ -81,9 +90,6 @@ pub proof fn bark_never_reassures(assessment: Assessment, criteria: Criteria, in
       and not is_more_reassuring(given.verdict, by_hand.verdict)
   }
 }
-
-// One trunk's losses.
-data Losses { measured: Percent, cautious: Percent }
 
 fn losses_of(assessment: Assessment, tolerance: Tolerance) -> Losses {
   claim is_greatest(result.measured, assessment.bendings)

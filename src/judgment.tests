@@ -14,7 +14,7 @@ test "the verdict compares the losses as they're printed" {
     each((Limit(24), Verdict.over), (24.1, :undecided), (41, :undecided), (41.1, :under))
 
   expect judgment_of(every_step(60, _ => "30 9"), limit, 3)
-    == Judgment { measured: 24, cautious: 41, verdict }
+    == Judgment { losses: Losses { measured: 24, cautious: 41 }, verdict }
 }
 
 test "a loss that's rounded up to the limit has reached it" {
@@ -33,7 +33,7 @@ test "the trunk under the bark counts toward both losses" {
   )
 
   expect judge(assess(survey), criteria, trunk_under(2, survey))
-    == Judgment { measured: 31.6, cautious, verdict }
+    == Judgment { losses: Losses { measured: 31.6, cautious }, verdict }
 }
 
 // Six ridges are the farthest wood, and they're all bark.
@@ -42,24 +42,25 @@ test "the losses as written stand if they're the greater" {
   for at in 0..360 by 60 { text.add("{at} 30 30\n{at + 1} 45 1\n{at + 2} 30 30\n") }
   survey = survey_of(text)
   inner = trunk_under(2, survey)
-  expect inner.loss() < judgment_of(text, 50).measured
+  expect inner.loss() < judgment_of(text, 50).losses.measured
   expect judge(assess(survey), Criteria { limit: 50 }, inner) == judgment_of(text, 50)
 }
 
 test "with no wood left, the cautious loss is 100%, which is under no limit" {
   expect judgment_of(every_step(60, _ => "30 9"), 100, 9)
-    == Judgment { measured: 24, cautious: 100, verdict: :undecided }
+    == Judgment { losses: Losses { measured: 24, cautious: 100 }, verdict: :undecided }
 }
 
 test "a wall that the tolerance takes all of is still the farthest wood" {
   text = every_step(60, angle => if angle == 0 { "30 1" } else { "30 30" })
   expect judgment_of(text, 65, each(Tolerance(0.999999), 1, 1_000_000))
-    == Judgment { measured: 16.6, cautious: 74.4, verdict: :undecided }
+    == Judgment { losses: Losses { measured: 16.6, cautious: 74.4 }, verdict: :undecided }
 }
 
 test "a trunk that's sound to the center has lost nothing, whatever the tolerance" {
   text = every_step(60, angle => "{30 + angle / 20} {30 + angle / 20}")
-  expect judgment_of(text, 0.1, 1_000_000) == Judgment { measured: 0, cautious: 0, verdict: :under }
+  expect judgment_of(text, 0.1, 1_000_000)
+    == Judgment { losses: Losses { measured: 0, cautious: 0 }, verdict: :under }
 }
 
 test "if the cautious section is stronger for losing a ridge, the loss as measured stands" {
@@ -71,7 +72,8 @@ test "if the cautious section is stronger for losing a ridge, the loss as measur
     List.filled_by(1800, step => shape.modulus(F64(step) / 10) / solid.modulus(F64(step) / 10))
   expect shares.min() is some(least) and least.is_near(1 - 0.344, 0.0005)
   expect loss_of_cautious_section(assess(survey_of(text)), 0) == 34.4
-  expect judgment_of(text, 35) == Judgment { measured: 37.1, cautious: 37.1, verdict: :over }
+  expect judgment_of(text, 35)
+    == Judgment { losses: Losses { measured: 37.1, cautious: 37.1 }, verdict: :over }
 }
 
 test "the smallest scrap that a tolerance can leave gets a figure" {
@@ -83,7 +85,7 @@ test "the smallest scrap that a tolerance can leave gets a figure" {
 
   radius = first.cut(' ').0
   text = every_step(60, angle => if angle == 0 { "{first}" } else { "{radius} open" })
-  expect judgment_of("{text}0.01 {second}", 50, tolerance).cautious == 100
+  expect judgment_of("{text}0.01 {second}", 50, tolerance).losses.cautious == 100
 }
 
 test "the cautious loss is the polygon model's" (trunk: Trunk, overread: Overread) {
@@ -121,7 +123,7 @@ test "the cautious loss is the same after any turn, in another unit and order" (
 
   before = judgment_of(file_of(trunk.rows()), 50, overread.tolerance)
   after = judgment_of(file_of(changed), 50, overread.tolerance.div(100, :down))
-  expect (after.cautious - before.cautious).abs() <= 0.1
+  expect (after.losses.cautious - before.losses.cautious).abs() <= 0.1
 }
 
 type Radius = Int where 25 <= it <= 40

@@ -20,9 +20,9 @@ spec fn shows_lowest_modulus(text: Str, bendings: [Bending]) -> Bool {
 }
 
 spec fn shows_judgment(text: Str, judgment: Judgment) -> Bool {
-  text.contains(
-    "Cautious loss      {judgment.cautious}%, against {judgment.measured}% as measured\n"
-  ) and text.contains("Verdict            {judgment.verdict.words}\n")
+  losses = judgment.losses
+  text.contains("Cautious loss      {losses.cautious}%, against {losses.measured}% as measured\n")
+    and text.contains("Verdict            {judgment.verdict.words}\n")
 }
 
 spec fn shows_under_bark(text: Str, inner: UnderBark) -> Bool {
@@ -97,12 +97,12 @@ fn headline(assessment: Assessment, under_bark: UnderBark?) -> Text {
 fn against_limit(assessment: Assessment, criteria: Criteria, under_bark: UnderBark?) -> Text {
   claim shows_judgment(result, judge(assessment, criteria, under_bark))
 
-  judgment = judge(assessment, criteria, under_bark)
+  Judgment { losses, verdict } = judge(assessment, criteria, under_bark)
   limit = exact(criteria.limit)
   var text = "Limit              {limit}%, with a tolerance of {exact(criteria.tolerance)}\n"
-  text.add("Cautious loss      {judgment.cautious}%, against {judgment.measured}% as measured\n")
-  text.add("Verdict            {judgment.verdict.words}\n")
-  if judgment.verdict == :undecided {
+  text.add("Cautious loss      {losses.cautious}%, against {losses.measured}% as measured\n")
+  text.add("Verdict            {verdict.words}\n")
+  if verdict == :undecided {
     judged = if under_bark is some(inner) { inner.assessment } else { assessment }
     places = where_to_drill(judged).map(middle => bearing(F64(middle)))
     advice = if places.is_empty() { "no gap stands out" } else { "at {places.join(", ")}" }
