@@ -6,7 +6,7 @@ import ./bark { AllBark, UnderBark, trunk_under }
 import ./judgment { Criteria, parse_limit }
 import ./reading { BadLine, Bark, parse_all, parse_bark, parse_tolerance }
 import ./refusal
-import ./report { exact, report }
+import ./report { report }
 import ./survey { Flaw, Survey }
 
 // Reports how much bending strength a hollow trunk has lost in its weakest direction.
@@ -129,12 +129,10 @@ fn main() -> u8 {
   var under_bark: UnderBark? = none
   if options.choices.bark_thickness() is some(thickness) {
     under_bark = trunk_under(thickness, survey) catch e {
-      reason = match e {
-        AllBark(all_bark) => refusal.of_all_bark(all_bark)
-        Flaw(flaw) => refusal.of_survey(flaw)
-      }
-
-      return refuse("under the bark, with {exact(thickness)} taken off, {reason}")
+      return refuse(match e {
+        AllBark(all_bark) => refusal.of_all_bark(all_bark, thickness)
+        Flaw(flaw) => refusal.of_survey_under_bark(flaw, thickness)
+      })
     }
   }
 

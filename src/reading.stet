@@ -1,4 +1,5 @@
 // One line of the arborist's file: what was found at one angle around the trunk.
+import ./decimals { parse_number }
 
 // Measurements are exact decimals, so the rules that compare them have no rounding errors.
 pub type Degrees = Decimal(6)
@@ -49,14 +50,7 @@ pub fn Reading.thickness(self) -> Length {
   if @finding is :sound(drilling) { drilling.thickness } else { 0 }
 }
 
-pub table Mistake | message: Str {
-  wrong_fields    | "expected an angle, a radius, and a thickness or the word open"
-  bad_angle       | "the angle must be a number from 0 to 360"
-  bad_radius      | "the radius must be a number from 0.000001 to 1000000"
-  bad_thickness   | "the thickness must be a number from 0 to the radius, or the word open"
-  too_thick       | "the sound wood is thicker than the radius (if it reaches the center, give the radius)"
-  second_header   | "this is a second header: give each tree a file of its own"
-}
+pub type Mistake = wrong_fields | bad_angle | bad_radius | bad_thickness | too_thick | second_header
 
 pub data BadLine { line: Int, mistake: Mistake }
 
@@ -251,6 +245,3 @@ fn parse_thickness(field: Str) -> Length {
 pub fn parse_tolerance(text: Str) -> Tolerance? { Tolerance.of(try parse_number<Length>(text)) }
 
 pub fn parse_bark(text: Str) -> Bark? { Bark.of(try parse_number<Length>(text)) }
-
-// Rounds away extra places, such as a spreadsheet writes for 360 / 7.
-fn parse_number<D: Decimal>(field: Str) -> D? { D.from_float(try field.to_float(), :half_up) }

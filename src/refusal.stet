@@ -1,10 +1,19 @@
 // Tells the arborist why there's no figure, and what to do about it.
 import ./bark { AllBark }
-import ./reading { BadLine, Degrees, Length }
-import ./report { exact }
+import ./decimals { exact }
+import ./reading { BadLine, Bark, Degrees, Length, Mistake }
 import ./survey { Flaw, Gap, Radius, max_gap, max_outline_gap, max_radius_ratio, min_gap }
 
-pub fn of_line(bad: BadLine) -> Text { "line {bad.line}: {bad.mistake.message}" }
+pub fn of_line(bad: BadLine) -> Text { "line {bad.line}: {of_mistake(bad.mistake)}" }
+
+table of_mistake(mistake: Mistake) -> Str {
+  :wrong_fields  => "expected an angle, a radius, and a thickness or the word open"
+  :bad_angle     => "the angle must be a number from 0 to 360"
+  :bad_radius    => "the radius must be a number from 0.000001 to 1000000"
+  :bad_thickness => "the thickness must be a number from 0 to the radius, or the word open"
+  :too_thick     => "the sound wood is thicker than the radius (if it reaches the center, give the radius)"
+  :second_header => "this is a second header: give each tree a file of its own"
+}
 
 pub fn of_survey(flaw: Flaw) -> Text {
   match flaw {
@@ -17,8 +26,14 @@ pub fn of_survey(flaw: Flaw) -> Text {
   }
 }
 
-pub fn of_all_bark(all_bark: AllBark) -> Text {
-  "nothing is left of the radius of {written(all_bark.radius)}"
+pub fn of_all_bark(all_bark: AllBark, bark: Bark) -> Text {
+  under(bark, "nothing is left of the radius of {written(all_bark.radius)}")
+}
+
+pub fn of_survey_under_bark(flaw: Flaw, bark: Bark) -> Text { under(bark, of_survey(flaw)) }
+
+fn under(bark: Bark, reason: Str) -> Text {
+  "under the bark, with {exact(bark)} taken off, {reason}"
 }
 
 fn stretch(gap: Gap) -> Text {

@@ -1,6 +1,7 @@
 // Words the results for the arborist.
 import unicode
 import ./bark { UnderBark }
+import ./decimals { exact }
 import ./doubt { where_to_drill }
 import ./judgment { Criteria, Judgment, judge }
 import ./radii { radii_of }
@@ -172,5 +173,3 @@ fn figure(number: F64) -> Text {
   magnitude = number.log10().floor().to_int() else panic("a section's figures are positive")
   number.to_fixed(max(3 - magnitude, 0))
 }
-
-pub fn exact<D: Decimal>(number: D) -> Text { number.text().without_trailing_zeros() }
