@@ -6,9 +6,6 @@ import ./strength { Assessment, Bending, Percent, greatest_printed_loss, is_grea
 
 pub type Limit = Percent where 0.1 <= it <= 100
 
-// A limit is never rounded, since that could raise it.
-pub fn parse_limit(text: Str) -> Limit? { Limit.of(try Percent.read(text)) }
-
 pub data Criteria { limit: Limit, tolerance: Tolerance = 0 }
 
 pub table Verdict | words: Str {

@@ -3,75 +3,11 @@ import cli
 import io
 import system
 import ./bark { AllBark, UnderBark, trunk_under }
-import ./judgment { Criteria, parse_limit }
-import ./reading { BadLine, Bark, parse_all, parse_bark, parse_tolerance }
+import ./options { Choices, read_options }
+import ./reading { BadLine, parse_all }
 import ./refusal
 import ./report { report }
 import ./survey { Flaw, Survey }
-
-// Reports how much bending strength a hollow trunk has lost in its weakest direction.
-//
-// Each line of FILE is "ANGLE RADIUS THICKNESS" for a drilling, or "ANGLE RADIUS open" for an open
-// wound, whose radius may be left out. Angles are degrees clockwise from north, at most 60 apart.
-// THICKNESS is the depth of sound wood, in the same unit as RADIUS.
-//
-// With --limit, the report adds a cautious loss, which takes each gap between readings to be as bad
-// as its worse end, and a verdict against your limit. The cautious loss is no guarantee.
-//
-// With --bark, the report adds the greatest loss with the bark taken off every radius and
-// thickness. It's only for numbers that include the bark. The trunk under the bark counts toward
-// the verdict too.
-data Options {
-  file: cli.FileOrDash,  // the measurements, or - for standard input
-  choices: Choices,
-}
-
-Options is cli.Cli { file as "FILE" }
-
-data Choices {
-  limit: LimitText?,  // your own limit for the loss: 0.1 to 100, in whole tenths
-
-  // how much a thickness may have been overread, in the file's unit:
-  // 0 (the default) to 1000000. It needs --limit
-  tolerance: ToleranceText?,
-
-  bark: BarkText?,  // the bark's thickness, in the file's unit: 0 to 1000000
-} where tolerance is none or limit is not none, "--tolerance needs --limit"
-
-Choices is cli.Cli {
-  limit as "--limit PERCENT", tolerance as "--tolerance LENGTH", bark as "--bark LENGTH"
-}
-
-type LimitText = Text
-  where parse_limit(it) is not none, "must be a number from 0.1 to 100, in whole tenths"
-
-type ToleranceText = Text
-  where parse_tolerance(it) is not none, "must be a number from 0 to 1000000"
-
-type BarkText = Text where parse_bark(it) is not none, "must be a number from 0 to 1000000"
-
-fn Choices.criteria(self) -> Criteria? {
-  Criteria {
-    limit: parse_limit(try @limit) else panic("its type has checked it"),
-    tolerance: parse_tolerance(@tolerance else "0") else panic("its type has checked it"),
-  }
-}
-
-fn Choices.bark_thickness(self) -> Bark? {
-  parse_bark(try @bark) else panic("its type has checked it")
-}
-
-fn read_options() -> Options {
-  cli.read<Options>("trunk", reject_repeats: true) catch e {
-    // In "--limit oak.txt" the file seems to be missing, but it's the option that has to be named.
-    if e.reason is :too_few {
-      words: List<Text> = Env.args().map(arg => "{arg}")
-      _ = cli.parse<Choices>("trunk", words.map(word => word[..]))
-    }
-
-    fail e
-  }
-}
 
 fn survey_in(contents: [u8]) -> Survey {
   // It's made of the readings that were found, after they've been accepted.

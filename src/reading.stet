@@ -14,11 +14,14 @@ const max_radius: Length = 1_000_000
 pub type Bearing = Degrees where 0 <= it < full_turn
 pub type Distance = Length where 0 < it <= max_radius
 
+// A length that the arborist asks to have taken off the measurements.
+pub type Allowance = Length where 0 <= it <= max_radius
+
 // How much a thickness may have been overread.
-pub type Tolerance = Length where 0 <= it <= max_radius
+pub type Tolerance = Allowance
 
 // The bark's thickness.
-pub type Bark = Length where 0 <= it <= max_radius
+pub type Bark = Allowance
 
 pub data Drilling { radius: Distance, thickness: Distance } where thickness <= radius
 
@@ -241,7 +244,3 @@ fn parse_radius(field: Str) -> Distance {
 fn parse_thickness(field: Str) -> Length {
   parse_number<Length>(field) else fail Mistake.bad_thickness
 }
-
-pub fn parse_tolerance(text: Str) -> Tolerance? { Tolerance.of(try parse_number<Length>(text)) }
-
-pub fn parse_bark(text: Str) -> Bark? { Bark.of(try parse_number<Length>(text)) }
