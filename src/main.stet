@@ -3,8 +3,8 @@ import cli
 import io
 import system
 import ./bark { AllBark, UnderBark, trunk_under }
+import ./lines { BadLine, parse_all }
 import ./options { Choices, read_options }
-import ./reading { BadLine, parse_all }
 import ./refusal
 import ./report { report }
 import ./survey { Flaw, Survey }

@@ -1,4 +1,4 @@
-import ./reading
+import ./lines { BadLine }
 import ./trunks { every_step, survey_of }
 
 fn drilled_at(angles: Str) -> Text { angles.words().map(angle => "{angle} 30 5\n").join("") }
@@ -70,7 +70,7 @@ test "of equal radii, the refusal names the first in the file" {
 
 test "every other refusal comes before that of the radii" {
   slipped = "0 3 open\n60 30 open\n120 30 open\n"
-  expect survey_of(slipped + "180 30") fails reading.BadLine { line: 4, .. }
+  expect survey_of(slipped + "180 30") fails BadLine { line: 4, .. }
   expect survey_of(slipped + drilled_at("180 240 300 360")) fails :same_angle(_)
   expect survey_of(slipped + drilled_at("180 240")) fails :unmeasured(_)
   expect survey_of(slipped + "180 open\n240 30 0\n300 open") fails :no_sound_wood

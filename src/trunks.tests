@@ -1,6 +1,7 @@
 // Trunks for the other tests to use.
+import ./lines { parse_all }
 import ./plain_reader { Row, file_of }
-import ./reading { Bark, Tolerance, parse_all }
+import ./reading { Bark, Tolerance }
 import ./survey { Survey }
 
 pub fn survey_of(text: Str) -> Survey { Survey.of(parse_all(text)) }
