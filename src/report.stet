@@ -41,24 +41,24 @@ pub fn report(survey: Survey, criteria: Criteria? = none, under_bark: UnderBark?
   claim if under_bark is some(inner) { shows_under_bark(result, inner) }
 
   assessment = assess(survey)
-  var opening = headline(assessment, under_bark)
+  weakest = assessment.weakest()
+  in_table = table_bendings(assessment)
+  var opening = headline(assessment, weakest, under_bark)
+  if has_loss_below_zero([weakest] + in_table, under_bark) { opening.add(caution) }
   if criteria is some(given) {
     opening.add("\n{against_limit(assessment, given, under_bark)}")
   }
 
-  [opening, details(assessment), direction_table(assessment), sketch(assessment), footnote].join(
-    "\n"
-  )
+  [opening, details(assessment), direction_table(in_table), sketch(assessment), footnote].join("\n")
 }
 
 const footnote: Text =
   "Angles are clockwise from north. Lengths are in the file's unit, and moduli in its cube.\n"
 
-fn headline(assessment: Assessment, under_bark: UnderBark?) -> Text {
+fn headline(assessment: Assessment, weakest: Bending, under_bark: UnderBark?) -> Text {
   claim shows_lowest_modulus(result, assessment.bendings)
   claim if under_bark is some(inner) { shows_under_bark(result, inner) }
 
-  weakest = assessment.weakest()
   greatest = assessment.greatest_loss()
   var text = "Strength lost      {loss(weakest)} in the weakest direction\n"
   if assessment.ties is :any_direction {
@@ -77,22 +77,21 @@ fn headline(assessment: Assessment, under_bark: UnderBark?) -> Text {
     text.add("Greatest loss      {loss(greatest)}, bending toward {both_ways(greatest.toward)}\n")
   }
 
-  var shown = ([weakest] + table_bendings(assessment)).map(bending => bending.printed_loss())
   if under_bark is some(inner) {
     text.add(
       "Under the bark     greatest loss {inner.loss()}%, with {exact(inner.bark)} taken off\n"
     )
-    shown.push(inner.loss())
-  }
-
-  if shown.any(lost => lost < 0) {
-    text.add(
-      "Caution            a loss is below zero because the farthest wood is now nearer the axis.\n"
-    )
-    text.add("                   It doesn't mean that the damage has made the tree safer.\n")
   }
 
   text
+}
+
+const caution: Text =
+  "Caution            a loss is below zero because the farthest wood is now nearer the axis.\n"
+    + "                   It doesn't mean that the damage has made the tree safer.\n"
+
+fn has_loss_below_zero(shown: [Bending], under_bark: UnderBark?) -> Bool {
+  shown.any(bending => bending.printed_loss() < 0) or under_bark is some(inner) and inner.loss() < 0
 }
 
 fn against_limit(assessment: Assessment, criteria: Criteria, under_bark: UnderBark?) -> Text {
@@ -146,9 +145,9 @@ fn table_bendings(assessment: Assessment) -> List<Bending> {
   )
 }
 
-fn direction_table(assessment: Assessment) -> Text {
+fn direction_table(bendings: [Bending]) -> Text {
   var rows: List<List<Text>> = [["Bending toward", "Modulus", "If solid", "Lost"]]
-  for bending in table_bendings(assessment) {
+  for bending in bendings {
     rows.push([
       "{bending.toward}° or {bending.toward + 180}°",
       figure(bending.modulus),
