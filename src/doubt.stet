@@ -1,7 +1,8 @@
 // Decides where to drill next: where the wall is likely to be thinnest, and then in the gaps that
 // have the most wood that was only assumed.
+import ./compass { Bearing, Degrees, item_around }
 import ./outline { Outline }
-import ./reading { Bearing, Degrees, Length, Reading, full_turn }
+import ./reading { Length, Reading }
 import ./section { Section }
 import ./strength { Assessment }
 import ./survey { Gap, gap_after }
@@ -39,7 +40,7 @@ spec fn is_thin(readings: [Reading], index: Int) -> Bool {
 spec fn describes(thin: ThinGap, gap: Gap) -> Bool {
   (gap.from.finding, gap.to.finding) is (:sound(first), :sound(second))
     and thin.total == first.thickness + second.thickness
-    and thin.middle == middle_of(gap)
+    and thin.middle == gap.middle()
 }
 
 pub fn where_to_drill(assessment: Assessment) -> List<Bearing> {
@@ -87,15 +88,15 @@ fn thin_gap_after(readings: [Reading], index: Int) -> ThinGap? {
   claim if result is some(thin) { describes(thin, gap_after(readings, index)) }
 
   gap = gap_after(readings, index)
-  before = readings[(index - 1).floor_mod(readings.size)]
-  after = readings[(index + 2) % readings.size]
+  before = item_around(readings, index - 1)
+  after = item_around(readings, index + 2)
   if gap.width < min_thin_width
       or not is_thinner(gap.from, before)
       or not is_thinner(gap.to, after) {
     return none
   }
 
-  ThinGap { middle: middle_of(gap), total: gap.from.thickness() + gap.to.thickness() }
+  ThinGap { middle: gap.middle(), total: gap.from.thickness() + gap.to.thickness() }
 }
 
 fn is_thinner(end: Reading, beyond: Reading) -> Bool {
@@ -113,10 +114,7 @@ fn doubts_of(assessment: Assessment) -> List<Doubt> {
     gap = gap_after(survey.readings, index)
     if gap.width < min_width { continue }
     area = area_of(wall_in(gap), outline) - area_of(cautious_wall_in(gap, 0), outline)
-    doubts.push(Doubt {
-      middle: middle_of(gap),
-      share: rounded(100 * area / assessment.solid.area),
-    })
+    doubts.push(Doubt { middle: gap.middle(), share: rounded(100 * area / assessment.solid.area) })
   }
 
   doubts
@@ -125,8 +123,6 @@ fn doubts_of(assessment: Assessment) -> List<Doubt> {
 fn area_of(wall: Wall?, outline: Outline) -> F64 {
   if wall is some(wood) { Section.of_walls(outline, [wood]).area } else { 0 }
 }
-
-fn middle_of(gap: Gap) -> Bearing { (gap.from.bearing + gap.width.div(2, :down)) % full_turn }
 
 // Round trunks often have doubts such as 3.125. The sums' own errors are dropped first, or they'd
 // send some of those up and others down.

@@ -1,6 +1,7 @@
 // Reads the arborist's file, a line at a time, or says which line is wrong.
+import ./compass { Bearing, Degrees, full_turn }
 import ./decimals { parse_number }
-import ./reading { Bearing, Degrees, Distance, Drilling, Finding, Length, Reading, full_turn }
+import ./reading { Distance, Drilling, Finding, Length, Reading }
 
 pub type Mistake = wrong_fields | bad_angle | bad_radius | bad_thickness | too_thick | second_header
 

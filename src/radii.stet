@@ -1,6 +1,7 @@
 // Decides which radii the outline goes through. A wound that's measured to its sunken face would
 // shrink the solid trunk too, and so hide some of the loss.
-import ./reading { Bearing, Degrees, Distance, Reading, full_turn }
+import ./compass { Bearing, clockwise }
+import ./reading { Distance, Reading }
 import ./survey { Survey }
 
 // A raised radius is rounded up. These extra places keep that from showing, whatever the unit.
@@ -115,10 +116,6 @@ fn even_radius(before: Reading, bearing: Bearing, after: Reading) -> FineLength 
   width = past + clockwise(bearing, after.bearing)
   change = (fine(to) - fine(from)).mul_div_decimal(past, width, :ceiling)
   fine(from) + (change else panic("a wound isn't at a drilling's angle"))
-}
-
-fn clockwise(from: Bearing, to: Bearing) -> Degrees {
-  if from <= to { to - from } else { to + full_turn - from }
 }
 
 fn fine(radius: Distance) -> FineLength { FineLength.units(radius.units * 1_000_000) }

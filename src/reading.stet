@@ -1,16 +1,12 @@
 // A reading is what the arborist found at one angle around the trunk.
+import ./compass { Bearing }
 
-// Measurements are exact decimals, so the rules that compare them have no rounding errors.
-pub type Degrees = Decimal(6)
+// Lengths are exact decimals, so the rules that compare them have no rounding errors.
 pub type Length = Decimal(6)
-
-pub const full_turn: Degrees = 360
 
 // No trunk comes near this radius in any unit from millimeters up.
 const max_radius: Length = 1_000_000
 
-// An angle clockwise from north.
-pub type Bearing = Degrees where 0 <= it < full_turn
 pub type Distance = Length where 0 < it <= max_radius
 
 // A length that the arborist asks to have taken off the measurements.

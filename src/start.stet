@@ -1,5 +1,6 @@
 // Counts a trunk's angles from one of its own readings, so that nothing depends on where north is.
-import ./reading { Bearing, Degrees, Length, Reading, full_turn }
+import ./compass { Bearing, Degrees, clockwise, item_around }
+import ./reading { Length, Reading }
 import ./survey { Gap, Survey, gap_after }
 
 // The survey is the same wherever the file's angles start. Its 0° is at `start` in the file.
@@ -9,7 +10,7 @@ pub fn from_own_start(survey: Survey) -> Turned {
   start = survey.readings[own_start(survey.readings)].bearing
   readings = survey.readings.map(reading => Reading {
     ..reading,
-    bearing: (reading.bearing + full_turn - start) % full_turn,
+    bearing: clockwise(start, reading.bearing),
   })
 
   turned = Survey.of(readings) catch _ { panic("turning a trunk changes none of its gaps") }
@@ -39,7 +40,7 @@ fn least_rotation<T: Ordered>(ring: [T]) -> Int {
   while max(one, other) < ring.size {
     // If they never differ, the ring repeats, and each later start has been seen already.
     matched = first_difference(ring, one, other) else break
-    if ring[(one + matched) % ring.size] > ring[(other + matched) % ring.size] {
+    if item_around(ring, one + matched) > item_around(ring, other + matched) {
       one += matched + 1
     } else {
       other += matched + 1
@@ -54,7 +55,7 @@ fn least_rotation<T: Ordered>(ring: [T]) -> Int {
 // How many items match, reading around the ring from two starts. It's none if they all do.
 fn first_difference<T: Ordered>(ring: [T], one: Int, other: Int) -> Int? {
   for offset in 0..ring.size {
-    if ring[(one + offset) % ring.size] != ring[(other + offset) % ring.size] { return offset }
+    if item_around(ring, one + offset) != item_around(ring, other + offset) { return offset }
   }
 
   none

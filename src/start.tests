@@ -20,7 +20,7 @@ test "adding the start gives the file's angles back" (trunk: Trunk) {
   turned = from_own_start(survey)
   expect survey.readings
     == turned.survey.readings
-      .map(reading => Reading { ..reading, bearing: (reading.bearing + turned.start) % full_turn })
+      .map(reading => Reading { ..reading, bearing: (reading.bearing + turned.start) % 360 })
       .sorted_by(reading => reading.bearing)
 }
 

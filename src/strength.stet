@@ -1,4 +1,5 @@
 // Bends the trunk every way, and finds where it's weakest.
+import ./compass { item_around }
 import ./section { Modulus, Section }
 import ./survey { Survey }
 import ./ties { Tie, Ties, ties_of }
@@ -130,7 +131,7 @@ fn Assessment.covering(self, tie: Tie, margin: F64 = 0) -> List<Bending> {
 // The steps go on around, past either end.
 fn Assessment.between(self, first: F64, last: F64) -> List<Bending> {
   (some(from), some(to)) = (first.to_int(), last.to_int()) else panic("a step is a modest number")
-  List.filled_by(to - from + 1, index => @bendings[(from + index).floor_mod(@bendings.size)])
+  List.filled_by(to - from + 1, index => item_around(@bendings, from + index))
 }
 
 fn in_steps(angle: F64) -> F64 { angle * F64(steps_per_degree) }

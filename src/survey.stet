@@ -1,5 +1,6 @@
 // Decides whether the readings, taken together, are enough to describe a trunk.
-import ./reading { Degrees, Distance, Reading, full_turn }
+import ./compass { Bearing, Degrees, clockwise_from, full_turn }
+import ./reading { Distance, Reading }
 
 // Readings that are closer than this are the same hole.
 pub const min_gap: Degrees = 0.01
@@ -32,6 +33,8 @@ pub data Radius { line: Int, length: Distance }
 
 // The stretch from one reading clockwise to the next.
 pub data Gap { from: Reading, to: Reading, width: Degrees }
+
+pub fn Gap.middle(self) -> Bearing { clockwise_from(@from.bearing, @width.div(2, :down)) }
 
 // The limits are written out again here, so that a slip in a constant can't change the promise.
 spec fn is_enough(readings: [Reading]) -> Bool {

@@ -1,5 +1,6 @@
 // Finds the directions that tie for the lowest modulus. That's a matter of the trunk's shape alone,
 // so it's settled on the smooth section, at any angle, and counted from the trunk's own start.
+import ./compass { item_around }
 import ./section { Modulus }
 import ./smooth { Smooth }
 import ./start { from_own_start }
@@ -55,9 +56,9 @@ fn sample_at(smooth: Smooth, toward: F64) -> Sample {
 
 // The sample that's nearest a dip or a peak is moved right to it. Any other stays where it is.
 fn refined(smooth: Smooth, evenly: [Sample], index: Int) -> Sample {
-  before = evenly[(index - 1).floor_mod(sample_count)].modulus
+  before = item_around(evenly, index - 1).modulus
   here = evenly[index].modulus
-  after = evenly[(index + 1) % sample_count].modulus
+  after = item_around(evenly, index + 1).modulus
   is_flat = max(before, max(here, after)) <= min(before, min(here, after)) * flat_ratio
   if is_flat { return evenly[index] }
   if before > here and here <= after { return narrow_in(smooth, evenly[index], (a, b) => a < b) }

@@ -1,5 +1,6 @@
 // Decides where around the trunk there is wood. Everything that's outside these walls is wound.
-import ./reading { Degrees, Length, Reading, Tolerance, full_turn }
+import ./compass { Degrees, full_turn }
+import ./reading { Length, Reading, Tolerance }
 import ./survey { Gap, Survey, gap_after }
 
 // A stretch of wood whose thickness changes evenly with the angle. It runs clockwise, and its
