@@ -191,8 +191,8 @@ Proved, for any run that doesn't crash:
   limit" if the loss in a direction that was tried, or under the bark, reaches the limit. With a
   bark, it's never more reassuring than either trunk's own. The report has both losses and that
   verdict.
-- **The first place to drill** is the thinnest thin gap, if there's a thin gap. **The doubts** that
-  are picked are the three greatest of those that were found, in the order above. A doubt of 0.00 is
+- **The first place to drill** is the thinnest thin gap, if there's a thin gap. The greatest of the
+  other doubts that were found make it up to three places, in the order above. A doubt of 0.00 is
   never picked, so there may be fewer.
 
 Checked at run time: every modulus is a positive, finite number, and no wood is placed past the
@@ -206,7 +206,7 @@ Only tested, though the rules above rely on much of it:
   lies, and that none of it is left out.
 - **Figures:** the formulas for the area, the balance point, the modulus and the percentage lost,
   and their rounding. Also directions between the steps, each gap's doubt and middle, passing over
-  narrow gaps, listing the doubts after the thinnest gap, and taking both from under the bark.
+  narrow gaps, and taking the places to drill from under the bark.
 - **Ties:** that the search misses no dip and no tie, and picking the tenths of a degree that stand
   for each tie. Also that the start doesn't change them, and the limit on rounding.
 - **Output:** every figure and line that isn't named above, including "Strength lost", the direction

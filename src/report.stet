@@ -2,7 +2,7 @@
 import unicode
 import ./bark { UnderBark }
 import ./decimals { exact }
-import ./doubt { where_to_drill }
+import ./drill_next { where_to_drill }
 import ./judgment { Criteria, Judgment, judge }
 import ./radii { radii_of }
 import ./sketch { sketch }
