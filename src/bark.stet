@@ -1,7 +1,10 @@
 // Takes the bark off a trunk whose radii and thicknesses were measured from the outside of it.
-import ./reading { Bark, Drilling, Finding, Length, Reading }
+import ./reading { Allowance, Drilling, Finding, Length, Reading }
 import ./strength { Assessment, Percent, assess, greatest_printed_loss, is_greatest }
 import ./survey { Radius, Survey, radii_in }
+
+// The bark's thickness.
+pub type Bark = Allowance
 
 // The trunk with this much bark taken off.
 pub data UnderBark { bark: Bark, assessment: Assessment }

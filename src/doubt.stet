@@ -1,10 +1,11 @@
 // Weighs each gap by how much of its wood was only assumed.
+import ./cautious_walls { cautious_wall_in }
 import ./compass { Bearing, Degrees }
 import ./outline { Outline }
 import ./section { Section }
 import ./strength { Assessment }
 import ./survey { gap_after }
-import ./walls { Wall, cautious_wall_in, wall_in }
+import ./walls { Wall, wall_in }
 
 const min_width: Degrees = 2
 

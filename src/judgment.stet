@@ -1,6 +1,6 @@
 // Judges a trunk against the arborist's own limit, by its loss as measured and its cautious loss.
 import ./bark { UnderBark }
-import ./reading { Tolerance }
+import ./cautious_walls { Tolerance }
 import ./section { Section }
 import ./strength { Assessment, Bending, Percent, greatest_printed_loss, is_greatest }
 

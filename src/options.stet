@@ -1,8 +1,9 @@
 // The command line. The comments on `Options` and on the fields are what --help prints.
 import cli
+import ./bark { Bark }
 import ./decimals { parse_number }
 import ./judgment { Criteria, Limit }
-import ./reading { Allowance, Bark, Length }
+import ./reading { Allowance, Length }
 import ./strength { Percent }
 
 // Reports how much bending strength a hollow trunk has lost in its weakest direction.

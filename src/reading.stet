@@ -12,12 +12,6 @@ pub type Distance = Length where 0 < it <= max_radius
 // A length that the arborist asks to have taken off the measurements.
 pub type Allowance = Length where 0 <= it <= max_radius
 
-// How much a thickness may have been overread.
-pub type Tolerance = Allowance
-
-// The bark's thickness.
-pub type Bark = Allowance
-
 pub data Drilling { radius: Distance, thickness: Distance } where thickness <= radius
 
 pub fn Drilling.reaches_center(self) -> Bool { @thickness == @radius }

@@ -1,9 +1,9 @@
 // Tells the arborist why there's no figure, and what to do about it.
-import ./bark { AllBark }
+import ./bark { AllBark, Bark }
 import ./compass { Degrees }
 import ./decimals { exact }
 import ./lines { BadLine, Mistake }
-import ./reading { Bark, Length }
+import ./reading { Length }
 import ./survey { Flaw, Gap, Radius, max_gap, max_outline_gap, max_radius_ratio, min_gap }
 
 pub fn of_line(bad: BadLine) -> Text { "line {bad.line}: {of_mistake(bad.mistake)}" }

@@ -4,11 +4,11 @@ import ./bark { UnderBark }
 import ./decimals { exact }
 import ./drill_next { where_to_drill }
 import ./judgment { Criteria, Judgment, judge }
+import ./openings { openings_of }
 import ./radii { radii_of }
 import ./sketch { sketch }
 import ./strength { Assessment, Bending, assess, steps_per_degree }
 import ./survey { Survey }
-import ./walls { openings_of }
 
 const table_step_degrees = 15
 

@@ -1,9 +1,9 @@
 // A cross-section, and its strength when it's bent in any direction. The origin is the point that
 // the drill was aimed at, and angles are in degrees clockwise from north.
+import ./cautious_walls { Tolerance, cautious_walls_of }
 import ./outline { Outline, blend }
-import ./reading { Tolerance }
 import ./survey { Survey, gap_after }
-import ./walls { Wall, cautious_walls_of, walls_of }
+import ./walls { Wall, walls_of }
 
 // The farthest wood can lie between two rays. On a circle that's an error of 2 parts in a million.
 const max_slice_degrees = 0.25

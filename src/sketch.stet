@@ -1,8 +1,8 @@
 // Draws the section in text, so that the arborist can see that it's the trunk that they measured.
+import ./openings { openings_of }
 import ./outline { Outline, blend }
 import ./section { Point, Ray }
 import ./strength { Assessment }
-import ./walls { openings_of }
 
 // The largest radius, in rows. A character is about twice as tall as it's wide.
 const radius_rows = 10

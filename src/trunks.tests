@@ -1,7 +1,8 @@
 // Trunks for the other tests to use.
+import ./bark { Bark }
+import ./cautious_walls { Tolerance }
 import ./lines { parse_all }
 import ./plain_reader { Row, file_of }
-import ./reading { Bark, Tolerance }
 import ./survey { Survey }
 
 pub fn survey_of(text: Str) -> Survey { Survey.of(parse_all(text)) }
