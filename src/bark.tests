@@ -1,5 +1,6 @@
-import ./plain_reader { Row, file_of, is_enough }
+import ./plain_reader { is_enough }
 import ./report { report }
+import ./rows { file_of }
 import ./trunks { Depth, Trunk, every_step, survey_of }
 
 fn under(bark: Bark, text: Str) -> List<Reading> { survey_under(bark, survey_of(text)).readings }

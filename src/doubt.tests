@@ -1,5 +1,5 @@
-import ./plain_reader { file_of }
 import ./polygon_model { Shape, doubtful_area }
+import ./rows { file_of }
 import ./strength { assess }
 import ./trunks { Trunk, survey_of }
 

@@ -1,4 +1,4 @@
-import ./plain_reader { Row, file_of }
+import ./rows { Row, file_of }
 import ./strength { assess }
 import ./trunks { every_step, survey_of }
 

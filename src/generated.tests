@@ -1,46 +1,45 @@
 // Rules that hold for any trunk, tried on generated ones.
-import ./model { Mark, Model }
-import ./plain_reader { Row, file_of, rows_in }
+import ./model { Model }
+import ./plain_reader { rows_in }
 import ./polygon_model { Shape }
 import ./report { report }
+import ./rows { Row, file_of }
 import ./section { Section }
-import ./strength { Assessment, assess }
-import ./trunks { Overread, Thousandths, Trunk, every_step, survey_of }
+import ./strength { assess }
+import ./trunks { Overread, Site, Step, Thousandths, Trunk, assessment_of, every_step, survey_of }
 
 type Shift = Int where 0 <= it <= 15
 type Radius = Int where 25 <= it <= 50
 type Turn = Int where 0 <= it < 360
 
-// Walls are at least a fifth of the radius here, which is what the model's grid can resolve.
+// A Trunk's walls can be too thin for the model's grid. A spoke's is at least a fifth of its
+// radius.
 type Fifths = Int where 0 <= it <= 5
-data Site { shift: Shift, radius: Radius, fifths: Fifths }
+data Spoke { shift: Shift, radius: Radius, fifths: Fifths }
 
 // Eight uneven readings. The first is always sound, since a trunk with no wood is refused.
-fn marks_of(sites: [Site; 8], turn: Int = 0, scale: F64 = 1) -> List<Mark> {
+fn rows_of(spokes: [Spoke; 8], turn: Int = 0, scale: F64 = 1) -> List<Row> {
   List.filled_by(8, index => {
-    site = sites[index]
-    fifths = if index == 0 and site.fifths == 0 { 1 } else { site.fifths }
-    Mark {
-      angle: F64((index * 45 + site.shift + turn) % 360),
-      radius: F64(site.radius) * scale,
-      thickness: F64(site.radius * fifths) / 5 * scale,
+    spoke = spokes[index]
+    fifths = if index == 0 and spoke.fifths == 0 { 1 } else { spoke.fifths }
+    Row {
+      line: index + 1,
+      angle: F64((index * 45 + spoke.shift + turn) % 360),
+      radius: F64(spoke.radius) * scale,
+      thickness: F64(spoke.radius * fifths) / 5 * scale,
     }
   })
 }
 
-fn assessment_of(marks: [Mark]) -> Assessment {
-  assess(survey_of(marks.map(mark => "{mark.angle} {mark.radius} {mark.thickness}\n").join("")))
-}
-
 test "the figures agree with the model, which finds no weaker direction" (
-  sites: [Site; 8],
+  spokes: [Spoke; 8],
   turn: Turn,
 ) {
   set_time_limit(120s)
-  marks = marks_of(sites, turn)
-  weakest = assessment_of(marks).weakest()
-  wood = Model.of(marks)
-  solid = Model.if_solid(marks)
+  rows = rows_of(spokes, turn)
+  weakest = assessment_of(file_of(rows)).weakest()
+  wood = Model.of(rows)
+  solid = Model.if_solid(rows)
 
   // The grid can miss a corner of the wood by a cell, which is a few percent of a narrow piece.
   expect (wood.modulus(weakest.toward) / weakest.modulus).is_near(1, 0.05)
@@ -98,18 +97,18 @@ test "the inputs that were hardest for the two to agree on" {
 }
 
 test "a scrap of wood that's weakest between two steps has lost everything either way" {
-  site = trunks.Site { step: each(trunks.Step.narrow, :closest), radius: 15, wood: :wound }
+  site = Site { step: each(Step.narrow, :closest), radius: 15, wood: :wound }
   rows = Trunk { sites: [site], start: each(0, 15, 50), shell: :thin }.rows()
   expect report(survey_of(file_of(rows))).starts_with("Strength lost      100.0% ")
 }
 
 test "turning the trunk, changing the unit and reordering the lines change nothing" (
-  sites: [Site; 8],
+  spokes: [Spoke; 8],
   turn: Turn,
 ) {
   set_time_limit(120s)
-  plain = assessment_of(marks_of(sites))
-  changed = assessment_of(marks_of(sites, turn, 0.01).reversed())
+  plain = assessment_of(file_of(rows_of(spokes)))
+  changed = assessment_of(file_of(rows_of(spokes, turn, 0.01).reversed()))
   for step, bending in plain.bendings {
     turned = changed.bendings[(step + turn * 10) % 1800]
     expect (turned.percent_lost() - bending.percent_lost()).abs() < 0.001

@@ -1,6 +1,7 @@
 import ./bark { trunk_under }
-import ./plain_reader { Row, file_of, rows_in }
+import ./plain_reader { rows_in }
 import ./polygon_model { Shape }
+import ./rows { Row, file_of }
 import ./strength { assess }
 import ./trunks { Overread, Thousandths, Trunk, every_step, survey_of }
 

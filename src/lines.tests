@@ -1,4 +1,5 @@
-import ./plain_reader { Row, rows_in }
+import ./plain_reader { rows_in }
+import ./rows { Row }
 
 fn sound(line: Int, bearing: Bearing, radius: Distance, thickness: Distance) -> Reading {
   Reading { line, bearing, finding: :sound(Drilling { radius, thickness }) }

@@ -1,6 +1,7 @@
 // These tests run the real main on a simulated machine.
 import server/scenarios { CommandResult, run_command, start_command, write_file }
-import ./plain_reader { file_of, is_enough, rows_in }
+import ./plain_reader { is_enough, rows_in }
+import ./rows { file_of }
 import ./trunks { every_step }
 
 const tube = "0 30 6\n60 30 6\n120 30 6\n180 30 6\n240 30 6\n300 30 6\n"

@@ -1,4 +1,4 @@
-import ./plain_reader { file_of }
+import ./rows { file_of }
 import ./trunks { Trunk, survey_of }
 
 const trunk = "30 20 5\n90 30 5\n150 open\n210 50 5\n270 47 open\n330 40 5"

@@ -1,8 +1,6 @@
 // A slow reader, written from the words of README.md and NOTES.md. It calls nothing of the
 // program's.
-
-// A reading as plain numbers. A wound has a thickness of 0.
-pub data Row { line: Int, angle: F64, radius: F64?, thickness: F64 }
+import ./rows { Row }
 
 pub data Unreadable { line: Int }
 
@@ -79,15 +77,4 @@ fn is_spaced(rows: [Row], most: F64) -> Bool {
     gap = others.map(other => (other.angle - row.angle).floor_mod(360)).min() else 360
     0.01 <= gap.round_to(6) <= most
   })
-}
-
-// The same readings, written in the plainest way.
-pub fn file_of(rows: [Row]) -> Text {
-  var text = ""
-  for row in rows {
-    radius = if row.radius is some(given) { "{given}" } else { "" }
-    text.add("{row.angle} {radius} {if row.thickness > 0 { "{row.thickness}" } else { "open" }}\n")
-  }
-
-  text
 }

@@ -1,6 +1,6 @@
 // A second slow model, which calls nothing of the program's. It traces each piece of wood as a
 // polygon and applies the shoelace formulas, so unlike the grid it's as good on the thinnest shell.
-import ./plain_reader { Row }
+import ./rows { Row }
 
 // Each half of the gap between two readings has this many edges, outside and inside.
 const edges = 200

@@ -1,6 +1,6 @@
 import ./bark { trunk_under }
-import ./plain_reader { file_of }
 import ./polygon_model { Shape }
+import ./rows { file_of }
 import ./trunks { Depth, Overread, Trunk, every_step, survey_of }
 
 fn lines_of(text: Str) -> List<Text> { report(survey_of(text)).lines().map(line => Text(line)) }

@@ -1,4 +1,4 @@
-import ./plain_reader { file_of }
+import ./rows { file_of }
 import ./strength { assess }
 import ./trunks { Trunk, every_step, survey_of }
 

@@ -1,5 +1,5 @@
 import math { pi }
-import ./plain_reader { file_of }
+import ./rows { file_of }
 import ./trunks { Trunk, every_step, survey_of }
 
 test "a tube has the textbook modulus, between the rays too" {

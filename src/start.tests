@@ -1,5 +1,5 @@
-import ./plain_reader { file_of }
 import ./reading { Finding }
+import ./rows { file_of }
 import ./trunks { Thousandths, Trunk, survey_of }
 
 fn findings_of(survey: Survey) -> List<(Bearing, Finding)> {

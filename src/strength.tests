@@ -1,10 +1,9 @@
-import ./plain_reader { Row, file_of, rows_in }
+import ./plain_reader { rows_in }
 import ./polygon_model { Shape }
 import ./reading { Length }
+import ./rows { Row, file_of }
 import ./section { Point }
-import ./trunks { Thousandths, every_step, survey_of }
-
-fn assessment_of(text: Str) -> Assessment { assess(survey_of(text)) }
+import ./trunks { Thousandths, assessment_of, every_step, survey_of }
 
 test "a solid trunk has lost nothing" {
   assessment = assessment_of(every_step(45, angle => "{30 + angle / 45} {30 + angle / 45}"))

@@ -1,4 +1,4 @@
-import ./plain_reader { file_of }
+import ./rows { file_of }
 import ./trunks { Trunk, every_step, survey_of }
 
 // Through a post, the modulus is level. Past its edge, it rises as one over the angle's cosine.

@@ -2,10 +2,13 @@
 import ./bark { Bark }
 import ./cautious_walls { Tolerance }
 import ./lines { parse_all }
-import ./plain_reader { Row, file_of }
+import ./rows { Row, file_of }
+import ./strength { Assessment, assess }
 import ./survey { Survey }
 
 pub fn survey_of(text: Str) -> Survey { Survey.of(parse_all(text)) }
+
+pub fn assessment_of(text: Str) -> Assessment { assess(survey_of(text)) }
 
 // A file with a line every `step` degrees. `finding` gives what follows each angle.
 pub fn every_step(step: Int, finding: fn(Int) -> Text) -> Text {
