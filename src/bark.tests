@@ -1,7 +1,6 @@
 import ./plain_reader { is_enough }
 import ./report { report }
-import ./rows { file_of }
-import ./trunks { Depth, Trunk, every_step, survey_of }
+import ./trunks { Depth, Trunk, every_step, survey_of, survey_of_rows }
 
 fn under(bark: Bark, text: Str) -> List<Reading> { survey_under(bark, survey_of(text)).readings }
 
@@ -51,14 +50,14 @@ test "the loss is the greatest in the report on a file that was subtracted by ha
   depth: Depth,
 ) {
   set_time_limit(120s)
-  survey = survey_of(file_of(trunk.rows()))
+  survey = trunk.survey()
   by_hand = trunk.rows_under(depth.bark)
   if by_hand.any(row => row.radius is some(radius) and radius <= 0) {
     expect trunk_under(depth.bark, survey) fails AllBark { .. }
   } else if not is_enough(by_hand) {
     expect trunk_under(depth.bark, survey) fails :no_sound_wood | :out_of_proportion(_, _)
   } else {
-    text = report(survey_of(file_of(by_hand)))
+    text = report(survey_of_rows(by_hand))
     label = if text.contains("Greatest loss") { "Greatest loss" } else { "Strength lost" }
     expect text.contains("{label}      {trunk_under(depth.bark, survey).loss()}%")
   }

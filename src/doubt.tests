@@ -1,14 +1,11 @@
 import ./polygon_model { Shape, doubtful_area }
-import ./rows { file_of }
-import ./strength { assess }
-import ./trunks { Trunk, survey_of }
+import ./trunks { Trunk, assessment_of_rows }
 
 test "each gap's doubt is the polygon model's" (trunk: Trunk) {
   set_time_limit(120s)
   rows = trunk.rows().sorted_by(row => row.angle)
-  survey = survey_of(file_of(rows))
   solid = Shape.if_solid(rows)
-  var doubts = doubts_of(assess(survey))
+  var doubts = doubts_of(assessment_of_rows(rows))
   for index, row in rows {
     width = (rows[(index + 1) % rows.size].angle - row.angle).floor_mod(360).round_to(6)
     if width < 2 { continue }

@@ -1,9 +1,8 @@
 import ./rows { Row, file_of }
-import ./strength { assess }
-import ./trunks { every_step, survey_of }
+import ./trunks { assessment_of, assessment_of_rows, every_step }
 
 fn places_in(text: Str) -> List<(F64, F64)> {
-  assessment = assess(survey_of(text))
+  assessment = assessment_of(text)
   doubts = doubts_of(assessment)
   where_to_drill(assessment).map(middle => {
     doubt = doubts.first_where(doubt => doubt.middle == middle) else panic("it's a gap's middle")
@@ -98,10 +97,11 @@ test "the thinnest thin gap comes first, and then the others by doubt" (
     }
   }
 
-  survey = survey_of(file_of(rows))
   var expected = List<F64>()
   if thin.min_by(gap => gap) is some((_, middle)) { expected.push(middle) }
-  for doubt in ranked(doubts_of(assess(survey))) { expected.push_unique(F64(doubt.middle)) }
+  for doubt in ranked(doubts_of(assessment_of_rows(rows))) {
+    expected.push_unique(F64(doubt.middle))
+  }
 
   expect places_in(file_of(rows)).map(place => place.0) == expected.first_items(3)
 }

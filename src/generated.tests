@@ -3,10 +3,13 @@ import ./model { Model }
 import ./plain_reader { rows_in }
 import ./polygon_model { Shape }
 import ./report { report }
-import ./rows { Row, file_of }
+import ./rows { Row }
 import ./section { Section }
 import ./strength { assess }
-import ./trunks { Overread, Site, Step, Thousandths, Trunk, assessment_of, every_step, survey_of }
+import ./trunks {
+  Overread, Site, Step, Thousandths, Trunk, assessment_of, assessment_of_rows, every_step,
+  survey_of, survey_of_rows,
+}
 
 type Shift = Int where 0 <= it <= 15
 type Radius = Int where 25 <= it <= 50
@@ -37,7 +40,7 @@ test "the figures agree with the model, which finds no weaker direction" (
 ) {
   set_time_limit(120s)
   rows = rows_of(spokes, turn)
-  weakest = assessment_of(file_of(rows)).weakest()
+  weakest = assessment_of_rows(rows).weakest()
   wood = Model.of(rows)
   solid = Model.if_solid(rows)
 
@@ -51,7 +54,7 @@ test "the figures agree with the model, which finds no weaker direction" (
 test "thin shells, close readings and bare wounds agree with the polygon model" (trunk: Trunk) {
   set_time_limit(120s)
   rows = trunk.rows()
-  assessment = assess(survey_of(file_of(rows)))
+  assessment = assessment_of_rows(rows)
   (wood, solid) = (Shape.of_wood(rows), Shape.if_solid(rows))
   (east, north) = wood.balance()
   expect (assessment.wood.area / wood.area).is_near(1, 0.0001)
@@ -76,7 +79,7 @@ test "thin shells, close readings and bare wounds agree with the polygon model" 
 test "the cautious section agrees with the polygon model" (trunk: Trunk, overread: Overread) {
   set_time_limit(120s)
   rows = trunk.rows()
-  found = Section.cautious(survey_of(file_of(rows)), overread.tolerance)
+  found = Section.cautious(survey_of_rows(rows), overread.tolerance)
   expected = Shape.cautious(rows, F64(overread.tolerance))
   expect (found is none) == (expected is none)
   (some(section), some(shape)) = (found, expected) else return
@@ -92,14 +95,14 @@ test "the inputs that were hardest for the two to agree on" {
   cliff = "0 15 1.5\n41 36 open\n359.3 36 open\n"
   text = each(speck, cliff) + every_step(60, _ => "15 open").trim_prefix("0 15 open\n")
   wood = Shape.of_wood(rows_in(text))
-  expect assess(survey_of(text)).bendings
+  expect assessment_of(text).bendings
     .all(bending => wood.agrees_with(bending.modulus, bending.toward))
 }
 
 test "a scrap of wood that's weakest between two steps has lost everything either way" {
   site = Site { step: each(Step.narrow, :closest), radius: 15, wood: :wound }
   rows = Trunk { sites: [site], start: each(0, 15, 50), shell: :thin }.rows()
-  expect report(survey_of(file_of(rows))).starts_with("Strength lost      100.0% ")
+  expect report(survey_of_rows(rows)).starts_with("Strength lost      100.0% ")
 }
 
 test "turning the trunk, changing the unit and reordering the lines change nothing" (
@@ -107,8 +110,8 @@ test "turning the trunk, changing the unit and reordering the lines change nothi
   turn: Turn,
 ) {
   set_time_limit(120s)
-  plain = assessment_of(file_of(rows_of(spokes)))
-  changed = assessment_of(file_of(rows_of(spokes, turn, 0.01).reversed()))
+  plain = assessment_of_rows(rows_of(spokes))
+  changed = assessment_of_rows(rows_of(spokes, turn, 0.01).reversed())
   for step, bending in plain.bendings {
     turned = changed.bendings[(step + turn * 10) % 1800]
     expect (turned.percent_lost() - bending.percent_lost()).abs() < 0.001
@@ -147,14 +150,9 @@ test "the reported loss is the same after any turn, in another unit and order" (
   start: Thousandths,
 ) {
   set_time_limit(120s)
-  changed = Trunk { ..trunk, start }.rows().reversed().map(row => Row {
-    ..row,
-    radius: row.radius.map(radius => radius * 25.4),
-    thickness: row.thickness * 25.4,
-  })
-
-  before = assess(survey_of(file_of(trunk.rows()))).weakest()
-  after = assess(survey_of(file_of(changed))).weakest()
+  changed = trunk.rows_from(start, scale: 25.4)
+  before = trunk.assessment().weakest()
+  after = assessment_of_rows(changed).weakest()
 
   // That's one in the last digit that's shown.
   expect after.percent_lost().is_near(before.percent_lost(), 0.1)

@@ -1,12 +1,12 @@
 import ./bark { trunk_under }
 import ./plain_reader { rows_in }
 import ./polygon_model { Shape }
-import ./rows { Row, file_of }
+import ./rows { file_of }
 import ./strength { assess }
-import ./trunks { Overread, Thousandths, Trunk, every_step, survey_of }
+import ./trunks { Overread, Thousandths, Trunk, assessment_of, every_step, survey_of }
 
 fn judgment_of(text: Str, limit: Limit, tolerance: Tolerance = 0) -> Judgment {
-  judge(assess(survey_of(text)), Criteria { limit, tolerance })
+  judge(assessment_of(text), Criteria { limit, tolerance })
 }
 
 // A tube loses the fourth power of its hollow's share: 24.01% here, and 40.96% with a wall of 6.
@@ -72,7 +72,7 @@ test "if the cautious section is stronger for losing a ridge, the loss as measur
   shares =
     List.filled_by(1800, step => shape.modulus(F64(step) / 10) / solid.modulus(F64(step) / 10))
   expect shares.min() is some(least) and least.is_near(1 - 0.344, 0.0005)
-  expect loss_of_cautious_section(assess(survey_of(text)), 0) == 34.4
+  expect loss_of_cautious_section(assessment_of(text), 0) == 34.4
   expect judgment_of(text, 35)
     == Judgment { losses: Losses { measured: 37.1, cautious: 37.1 }, verdict: :over }
 }
@@ -92,8 +92,7 @@ test "the smallest scrap that a tolerance can leave gets a figure" {
 test "the cautious loss is the polygon model's" (trunk: Trunk, overread: Overread) {
   set_time_limit(120s)
   rows = trunk.rows()
-  survey = survey_of(file_of(rows))
-  assessment = assess(survey)
+  assessment = trunk.assessment()
   loss = F64(loss_of_cautious_section(assessment, overread.tolerance))
   shape = Shape.cautious(rows, F64(overread.tolerance)) else {
     expect loss == 100
@@ -102,7 +101,7 @@ test "the cautious loss is the polygon model's" (trunk: Trunk, overread: Overrea
 
   // The model is slow, so the program says where to look for the greatest.
   solid = Shape.if_solid(rows)
-  section = Section.cautious(survey, overread.tolerance) else panic("the model has wood")
+  section = Section.cautious(assessment.survey, overread.tolerance) else panic("the model has wood")
   greatest = bendings_of(section, assessment).max_by(bending => bending.percent_lost())
     else panic("there are directions")
   directions = [greatest.toward] + List.filled_by(36, index => F64(index * 5))
@@ -116,12 +115,7 @@ test "the cautious loss is the same after any turn, in another unit and order" (
   start: Thousandths,
 ) {
   set_time_limit(120s)
-  changed = Trunk { ..trunk, start }.rows().reversed().map(row => Row {
-    ..row,
-    radius: row.radius.map(radius => radius / 100),
-    thickness: row.thickness / 100,
-  })
-
+  changed = trunk.rows_from(start, scale: 0.01)
   before = judgment_of(file_of(trunk.rows()), 50, overread.tolerance)
   after = judgment_of(file_of(changed), 50, overread.tolerance.div(100, :down))
   expect (after.losses.cautious - before.losses.cautious).abs() <= 0.1
@@ -134,13 +128,12 @@ test "the cautious loss doesn't jump when the tolerance takes the last of any wa
   sites: [(Radius, Hollow); 6],
 ) {
   set_time_limit(120s)
-  survey = survey_of(every_step(60, angle => {
+  assessment = assessment_of(every_step(60, angle => {
     (radius, hollow) = sites[angle / 60]
     "{radius} {max(radius - hollow, if angle == 0 { 1 } else { 0 })}"
   }))
 
-  assessment = assess(survey)
-  for reading in survey.readings.filter(reading => not reading.is_wound()) {
+  for reading in assessment.survey.readings.filter(reading => not reading.is_wound()) {
     skin = loss_of_cautious_section(assessment, reading.thickness() - 0.000001)
     gone = loss_of_cautious_section(assessment, reading.thickness())
 

@@ -1,4 +1,3 @@
-import ./rows { file_of }
 import ./trunks { Trunk, survey_of }
 
 const trunk = "30 20 5\n90 30 5\n150 open\n210 50 5\n270 47 open\n330 40 5"
@@ -23,7 +22,7 @@ test "the outline never dips inside the even change between two neighboring dril
   generated: Trunk,
 ) {
   rows = generated.rows()
-  outline = Outline.of(survey_of(file_of(rows)))
+  outline = Outline.of(generated.survey())
 
   // The rows go clockwise, and a lone drilling is its own neighbor, a whole turn away.
   drillings = rows.filter(row => row.thickness > 0)

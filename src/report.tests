@@ -1,7 +1,7 @@
 import ./bark { trunk_under }
 import ./polygon_model { Shape }
 import ./rows { file_of }
-import ./trunks { Depth, Overread, Trunk, every_step, survey_of }
+import ./trunks { Depth, Overread, Trunk, every_step, survey_of, survey_of_rows }
 
 fn lines_of(text: Str) -> List<Text> { report(survey_of(text)).lines().map(line => Text(line)) }
 
@@ -353,7 +353,7 @@ test "no loss in the report is above the cautious one, or reaches a limit that i
   margin: Tenths,
 ) {
   set_time_limit(120s)
-  survey = survey_of(file_of(trunk.rows()))
+  survey = trunk.survey()
   var losses = List<strength.Percent>()
   for line in report(survey).lines() {
     if line.starts_with("Sound wood") { continue }
@@ -400,7 +400,7 @@ test "the loss under the bark is never above the cautious one, or at a limit tha
   margin: Tenths,
 ) {
   set_time_limit(120s)
-  survey = survey_of(file_of(trunk.rows()))
+  survey = trunk.survey()
   inner = trunk_under(depth.bark, survey) catch _ { return }
   criteria = Criteria { limit: (inner.loss() + strength.Percent.units(margin)).clamp(0.1, 100) }
   text = report(survey, criteria, inner)
@@ -437,12 +437,12 @@ test "with a bark, the judgment is the worse of those without it and with it sub
   limit: judgment.Limit,
 ) {
   set_time_limit(120s)
-  survey = survey_of(file_of(trunk.rows()))
+  survey = trunk.survey()
   inner = trunk_under(depth.bark, survey) catch _ { return }
   criteria = Criteria { limit, tolerance: overread.tolerance }
   text = report(survey, criteria, inner)
   plain = report(survey, criteria)
-  by_hand = report(survey_of(file_of(trunk.rows_under(depth.bark))), criteria)
+  by_hand = report(survey_of_rows(trunk.rows_under(depth.bark)), criteria)
   expect losses_in(text).0 == max(losses_in(plain).0, losses_in(by_hand).0)
   expect losses_in(text).1 == max(losses_in(plain).1, losses_in(by_hand).1)
 

@@ -1,11 +1,8 @@
-import ./rows { file_of }
-import ./strength { assess }
-import ./trunks { Trunk, every_step, survey_of }
+import ./trunks { Trunk, assessment_of, every_step }
 
 // The row that runs from west to east through the center.
 fn middle_of(text: Str) -> Text {
-  survey = survey_of(text)
-  picture = sketch(assess(survey))
+  picture = sketch(assessment_of(text))
   Text(picture.lines().first_where(line => line.has('o')) else panic("the balance point is drawn"))
 }
 
@@ -33,17 +30,17 @@ test "a crack that's narrower than a cell is drawn open" {
 }
 
 test "north is up, and the marks are on the weakest direction's own slant" {
-  survey =
-    survey_of(every_step(45, angle => if angle == 45 { "30 2" } else { "30 10" }) + "0.01 open")
-  rows = sketch(assess(survey)).lines().map(line => Text(line))
+  assessment =
+    assessment_of(every_step(45, angle => if angle == 45 { "30 2" } else { "30 10" }) + "0.01 open")
+  rows = sketch(assessment).lines().map(line => Text(line))
   marks = rows.filter_map(row => row.find('*'))
   expect rows[0].has('x')
   expect marks[0] > middle_column and marks[1] < middle_column
 }
 
 test "the rows between a mark and the trunk are kept" {
-  survey = survey_of("0 20 4\n60 20 4\n120 30 10\n180 40 10\n240 40 10\n300 30 10")
-  expect sketch(assess(survey)).lines()[..11] == [
+  assessment = assessment_of("0 20 4\n60 20 4\n120 30 10\n180 40 10\n240 40 10\n300 30 10")
+  expect sketch(assessment).lines()[..11] == [
     "                                 *",
     "",
     "",
@@ -74,8 +71,7 @@ test "each mark is in the cell that's 11 rows' length from the center in its dir
   trunk: Trunk,
 ) {
   set_time_limit(120s)
-  survey = survey_of(file_of(trunk.rows()))
-  assessment = assess(survey)
+  assessment = trunk.assessment()
   text = sketch(assessment)
   rows = text.cut_text("\n\n{legend}").0.split('\n').map(line => Text(line))
   expect not rows[0].is_blank() and not rows[rows.size - 1].is_blank()

@@ -1,5 +1,4 @@
 import math { pi }
-import ./rows { file_of }
 import ./trunks { Trunk, every_step, survey_of }
 
 test "a tube has the textbook modulus, between the rays too" {
@@ -36,7 +35,7 @@ fn farthest_by_search(survey: Survey, balance: Point, way: Point) -> F64 {
 
 test "the farthest wood is what a search finds, to a part in a billion" (trunk: Trunk) {
   set_time_limit(120s)
-  survey = survey_of(file_of(trunk.rows()))
+  survey = trunk.survey()
   smooth = Smooth.of(survey)
   for index in 0..50 {
     toward = F64(index) * 3.7

@@ -1,6 +1,5 @@
 import ./reading { Finding }
-import ./rows { file_of }
-import ./trunks { Thousandths, Trunk, survey_of }
+import ./trunks { Thousandths, Trunk, survey_of_rows }
 
 fn findings_of(survey: Survey) -> List<(Bearing, Finding)> {
   survey.readings.map(reading => (reading.bearing, reading.finding))
@@ -10,13 +9,13 @@ test "a trunk is turned to the same readings, wherever its angles start" (
   trunk: Trunk,
   start: Thousandths,
 ) {
-  one = from_own_start(survey_of(file_of(trunk.rows())))
-  other = from_own_start(survey_of(file_of(Trunk { ..trunk, start }.rows().reversed())))
+  one = from_own_start(trunk.survey())
+  other = from_own_start(survey_of_rows(trunk.rows_from(start)))
   expect findings_of(one.survey) == findings_of(other.survey)
 }
 
 test "adding the start gives the file's angles back" (trunk: Trunk) {
-  survey = survey_of(file_of(trunk.rows()))
+  survey = trunk.survey()
   turned = from_own_start(survey)
   expect survey.readings
     == turned.survey.readings

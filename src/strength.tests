@@ -3,7 +3,7 @@ import ./polygon_model { Shape }
 import ./reading { Length }
 import ./rows { Row, file_of }
 import ./section { Point }
-import ./trunks { Thousandths, assessment_of, every_step, survey_of }
+import ./trunks { Thousandths, assessment_of, every_step }
 
 test "a solid trunk has lost nothing" {
   assessment = assessment_of(every_step(45, angle => "{30 + angle / 45} {30 + angle / 45}"))

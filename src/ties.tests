@@ -1,4 +1,3 @@
-import ./rows { file_of }
 import ./trunks { Trunk, every_step, survey_of }
 
 // Through a post, the modulus is level. Past its edge, it rises as one over the angle's cosine.
@@ -18,7 +17,7 @@ test "four equal posts tie right across, and are level stretches if that makes 2
 
 test "a direction is in a tie just when it's within 0.001% of the lowest" (trunk: Trunk) {
   set_time_limit(120s)
-  survey = survey_of(file_of(trunk.rows()))
+  survey = trunk.survey()
   smooth = Smooth.of(survey)
   samples = List.filled_by(9000, index => sample_at(smooth, F64(index) / 50))
   var lowest = copy (samples.min_by(sample => sample.modulus) else panic("there are samples"))

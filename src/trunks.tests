@@ -8,7 +8,11 @@ import ./survey { Survey }
 
 pub fn survey_of(text: Str) -> Survey { Survey.of(parse_all(text)) }
 
+pub fn survey_of_rows(rows: [Row]) -> Survey { survey_of(file_of(rows)) }
+
 pub fn assessment_of(text: Str) -> Assessment { assess(survey_of(text)) }
+
+pub fn assessment_of_rows(rows: [Row]) -> Assessment { assess(survey_of_rows(rows)) }
 
 // A file with a line every `step` degrees. `finding` gives what follows each angle.
 pub fn every_step(step: Int, finding: fn(Int) -> Text) -> Text {
@@ -99,6 +103,19 @@ pub fn Trunk.rows(self) -> List<Row> {
   rows
 }
 
+pub fn Trunk.survey(self) -> Survey { survey_of_rows(@rows()) }
+
+pub fn Trunk.assessment(self) -> Assessment { assess(@survey()) }
+
+// The same trunk from another start, with its lines reversed, and in another unit if it's scaled.
+pub fn Trunk.rows_from(self, start: Thousandths, scale: F64 = 1) -> List<Row> {
+  Trunk { ..self, start }.rows().reversed().map(row => Row {
+    ..row,
+    radius: row.radius.map(radius => radius * scale),
+    thickness: row.thickness * scale,
+  })
+}
+
 // The rows with the bark subtracted by hand.
 pub fn Trunk.rows_under(self, bark: Bark) -> List<Row> {
   @rows().map(row => Row {
@@ -123,5 +140,5 @@ test "a generated trunk is accepted, even if a step would end just short of a wh
   ]
   sites = steps.map(step => Site { step, radius: 15, wood: :half })
   rows = Trunk { sites, start: 0, shell: :thick }.rows()
-  expect survey_of(file_of(rows)).readings.last()?.bearing == 359.99
+  expect survey_of_rows(rows).readings.last()?.bearing == 359.99
 }
