@@ -2,6 +2,7 @@ import ./bark { trunk_under }
 import ./plain_reader { rows_in }
 import ./polygon_model { Shape }
 import ./rows { file_of }
+import ./samples { one_ridge, six_ridges }
 import ./strength { assess }
 import ./trunks { Overread, Thousandths, Trunk, assessment_of, every_step, survey_of }
 
@@ -37,14 +38,11 @@ test "the trunk under the bark counts toward both losses" {
     == Judgment { losses: Losses { measured: 31.6, cautious }, verdict }
 }
 
-// Six ridges are the farthest wood, and they're all bark.
 test "the losses as written stand if they're the greater" {
-  var text = ""
-  for at in 0..360 by 60 { text.add("{at} 30 30\n{at + 1} 45 1\n{at + 2} 30 30\n") }
-  survey = survey_of(text)
+  survey = survey_of(six_ridges)
   inner = trunk_under(2, survey)
-  expect inner.loss() < judgment_of(text, 50).losses.measured
-  expect judge(assess(survey), Criteria { limit: 50 }, inner) == judgment_of(text, 50)
+  expect inner.loss() < judgment_of(six_ridges, 50).losses.measured
+  expect judge(assess(survey), Criteria { limit: 50 }, inner) == judgment_of(six_ridges, 50)
 }
 
 test "with no wood left, the cautious loss is 100%, which is under no limit" {
@@ -65,15 +63,13 @@ test "a trunk that's sound to the center has lost nothing, whatever the toleranc
 }
 
 test "if the cautious section is stronger for losing a ridge, the loss as measured stands" {
-  ridge = "354 30 8\n357 45 open\n0 45 8\n3 45 open\n6 30 8\n"
-  text = ridge + "60 30 8\n120 30 12\n180 30 12\n240 30 12\n300 30 8"
-  shape = Shape.cautious(rows_in(text), 0) else panic("there's wood")
-  solid = Shape.if_solid(rows_in(text))
+  shape = Shape.cautious(rows_in(one_ridge), 0) else panic("there's wood")
+  solid = Shape.if_solid(rows_in(one_ridge))
   shares =
     List.filled_by(1800, step => shape.modulus(F64(step) / 10) / solid.modulus(F64(step) / 10))
   expect shares.min() is some(least) and least.is_near(1 - 0.344, 0.0005)
-  expect loss_of_cautious_section(assessment_of(text), 0) == 34.4
-  expect judgment_of(text, 35)
+  expect loss_of_cautious_section(assessment_of(one_ridge), 0) == 34.4
+  expect judgment_of(one_ridge, 35)
     == Judgment { losses: Losses { measured: 37.1, cautious: 37.1 }, verdict: :over }
 }
 

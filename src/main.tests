@@ -2,6 +2,7 @@
 import server/scenarios { CommandResult, run_command, start_command, write_file }
 import ./plain_reader { is_enough, rows_in }
 import ./rows { file_of }
+import ./samples { oak }
 import ./trunks { every_step }
 
 const tube = "0 30 6\n60 30 6\n120 30 6\n180 30 6\n240 30 6\n300 30 6\n"
@@ -195,11 +196,11 @@ test "a bark adds one line at the end of the first paragraph" with scenarios {
     (wide_tube, "", "0", "24.0%, with 0"),
     (wide_tube, "", "0.0000005", "24.0%, with 0.000001"),
     (half_solid, "", "1.50", "56.7%, with 1.5"),
-    (oak.utf8_lossy(), "", "0", "56.5%, with 0"),
-    (oak.utf8_lossy(), "", "2", "66.3%, with 2"),
-    (oak.utf8_lossy(), "", "4", "79.6%, with 4"),
-    (oak.utf8_lossy(), "", "1", "61.1%, with 1"),
-    (oak.utf8_lossy(), "--limit 65 --tolerance 0.5", "0", "56.5%, with 0"),
+    (oak, "", "0", "56.5%, with 0"),
+    (oak, "", "2", "66.3%, with 2"),
+    (oak, "", "4", "79.6%, with 4"),
+    (oak, "", "1", "61.1%, with 1"),
+    (oak, "--limit 65 --tolerance 0.5", "0", "56.5%, with 0"),
   )
 
   with_tool(() => {
@@ -227,13 +228,13 @@ test "a trunk isn't under the limit if its loss under the bark reaches it" with 
 test "the verdict doesn't count bark as wood" with scenarios {
   (input, options, losses, verdict) = each(
     (
-      oak.utf8_lossy(),
+      oak,
       "--bark 2 --limit 70",
       "76.8%, against 66.3%",
       "undecided\nDrill next         at 175.0°, 222.5°, 20.0°",
     ),
     (
-      oak.utf8_lossy(),
+      oak,
       "--limit 65 --tolerance 0.5 --bark 1",
       "74.5%, against 61.1%",
       "undecided\nDrill next         at 175.0°, 222.5°, 20.0°",
@@ -329,7 +330,6 @@ test "a damaged file is refused, or gets the report for all the readings that ar
 }
 
 const readme: [u8] = embed "../README.md"
-const oak: [u8] = embed "../examples/oak.txt"
 
 // The indented block of README.md that starts with these words, without its indentation.
 fn readme_block(start: Str) -> Text {

@@ -1,6 +1,7 @@
 import ./bark { trunk_under }
 import ./polygon_model { Shape }
 import ./rows { file_of }
+import ./samples { nearly_solid, oak, one_ridge, six_ridges }
 import ./trunks { Depth, Overread, Trunk, every_step, survey_of, survey_of_rows }
 
 fn lines_of(text: Str) -> List<Text> { report(survey_of(text)).lines().map(line => Text(line)) }
@@ -52,7 +53,7 @@ test "a loss below zero comes with a caution" {
 }
 
 test "so does a loss below zero that's only in the table" {
-  lines = lines_of("0 34 34\n60 36 12\n120 35 35\n180 36 26\n240 34 34\n300 36 36")
+  lines = lines_of(nearly_solid)
   expect lines[0] == "Strength lost      4.5% in the weakest direction"
   expect lines.any(line => line.ends_with(" -0.2%"))
   expect lines.any(line => line.starts_with("Caution"))
@@ -260,9 +261,7 @@ fn expect_paragraph(text: Str, criteria: Criteria, paragraph: [Str]) {
 }
 
 test "the greatest loss reaches the limit, though the first line's doesn't" {
-  text = "0 41 14\n40 43 8\n85 42 4.5\n110 40 4\n130 39 open\n"
-    + "150 40 6\n200 42 13\n245 44 21\n290 42 24\n325 40 19\n"
-  expect_paragraph(text, Criteria { limit: 56.5, tolerance: 0.50 }, [
+  expect_paragraph(oak, Criteria { limit: 56.5, tolerance: 0.50 }, [
     "Limit              56.5%, with a tolerance of 0.5",
     "Cautious loss      69.9%, against 56.5% as measured",
     "Verdict            at or over the limit",
@@ -331,9 +330,7 @@ test "with a wound beside every drilling, the cautious section has no wood" {
 }
 
 test "the cautious loss isn't below the measured one, though a ridge is gone" {
-  text = "0 45 8\n3 45 open\n6 30 8\n60 30 8\n120 30 12\n"
-    + "180 30 12\n240 30 12\n300 30 8\n354 30 8\n357 45 open\n"
-  expect_paragraph(text, Criteria { limit: 50 }, [
+  expect_paragraph(one_ridge, Criteria { limit: 50 }, [
     "Limit              50%, with a tolerance of 0",
     "Cautious loss      37.1%, against 37.1% as measured",
     "Verdict            under the limit",
@@ -341,7 +338,7 @@ test "the cautious loss isn't below the measured one, though a ridge is gone" {
 }
 
 test "the limit's paragraph comes after a caution" {
-  survey = survey_of("0 34 34\n60 36 12\n120 35 35\n180 36 26\n240 34 34\n300 36 36")
+  survey = survey_of(nearly_solid)
   expect report(survey, Criteria { limit: 20 }).contains("made the tree safer.\n\nLimit  ")
 }
 
@@ -377,18 +374,15 @@ test "no loss in the report is above the cautious one, or reaches a limit that i
 }
 
 test "the loss under the bark comes ahead of a caution" {
-  survey = survey_of("0 34 34\n60 36 12\n120 35 35\n180 36 26\n240 34 34\n300 36 36")
+  survey = survey_of(nearly_solid)
   inner = trunk_under(1.50, survey)
   line = "Under the bark     greatest loss {inner.loss()}%, with 1.5 taken off"
   expect report(survey, under_bark: inner)
     == report(survey).replace("\nCaution ", "\n{line}\nCaution ")
 }
 
-// Six ridges are the farthest wood, and they're all bark.
 test "a loss that's below zero only under the bark comes with a caution" {
-  var text = ""
-  for at in 0..360 by 60 { text.add("{at} 30 30\n{at + 1} 45 1\n{at + 2} 30 30\n") }
-  survey = survey_of(text)
+  survey = survey_of(six_ridges)
   inner = trunk_under(2, survey)
   expect inner.loss() < 0 and not report(survey).contains("Caution")
   expect report(survey, under_bark: inner).contains("{inner.loss()}%, with 2 taken off\nCaution ")
