@@ -1,10 +1,10 @@
-import ./bark { trunk_under }
 import ./polygon_model { Shape }
+import ./report_text { lines_in, losses_in, numbers_after, numbers_in }
 import ./rows { file_of }
-import ./samples { nearly_solid, oak, one_ridge, six_ridges }
-import ./trunks { Depth, Overread, Trunk, every_step, survey_of, survey_of_rows }
+import ./samples { nearly_solid, oak, one_ridge }
+import ./trunks { Margin, Overread, Trunk, every_step, survey_of }
 
-fn lines_of(text: Str) -> List<Text> { report(survey_of(text)).lines().map(line => Text(line)) }
+fn lines_of(text: Str) -> List<Text> { lines_in(report(survey_of(text))) }
 
 test "a tube has no direction that stands out" {
   expect lines_of(every_step(45, _ => "30 6"))[..11] == [
@@ -100,15 +100,6 @@ test "each wound is listed with its own width" {
   lines =
     lines_of(every_step(30, angle => if angle is 60 | 180 | 210 { "30 open" } else { "30 6" }))
   expect lines.has("Open wounds        45.0° to 75.0°, 165.0° to 225.0°")
-}
-
-fn numbers_in(line: Str) -> List<F64> {
-  line.words().filter_map(word => word.trim_chars(ascii_set(",%")).trim_suffix("°").to_float())
-}
-
-// Gives none if the report has no such line.
-fn numbers_after(label: Str, lines: [Text]) -> List<F64>? {
-  numbers_in(try lines.first_where(line => line.starts_with(label)))
 }
 
 fn is_same_angle(a: F64, b: F64) -> Bool { (a - b + 180).floor_mod(360).is_near(180, 0.051) }
@@ -342,12 +333,10 @@ test "the limit's paragraph comes after a caution" {
   expect report(survey, Criteria { limit: 20 }).contains("made the tree safer.\n\nLimit  ")
 }
 
-type Tenths = Int where -2 <= it <= 20
-
 test "no loss in the report is above the cautious one, or reaches a limit that it's under" (
   trunk: Trunk,
   overread: Overread,
-  margin: Tenths,
+  margin: Margin,
 ) {
   set_time_limit(120s)
   survey = trunk.survey()
@@ -364,88 +353,10 @@ test "no loss in the report is above the cautious one, or reaches a limit that i
   greatest = losses.max() else panic("there are losses")
   limit = (greatest + strength.Percent.units(margin)).clamp(0.1, 100)
   text = report(survey, Criteria { limit, tolerance: overread.tolerance })
-  some([cautious, measured]) = numbers_after("Cautious loss", text.lines().map(line => Text(line)))
-    else panic("there are two losses")
+  (cautious, measured) = losses_in(text)
   expect measured == F64(greatest) and cautious >= measured
   expect text.contains("at or over the limit") == (greatest >= limit)
   expect text.contains("under the limit") == (cautious < F64(limit))
   expect text.contains("Drill next") == text.contains("undecided")
   expect not text.replace("made the tree safer", "").contains("safe")
-}
-
-test "the loss under the bark comes ahead of a caution" {
-  survey = survey_of(nearly_solid)
-  inner = trunk_under(1.50, survey)
-  line = "Under the bark     greatest loss {inner.loss()}%, with 1.5 taken off"
-  expect report(survey, under_bark: inner)
-    == report(survey).replace("\nCaution ", "\n{line}\nCaution ")
-}
-
-test "a loss that's below zero only under the bark comes with a caution" {
-  survey = survey_of(six_ridges)
-  inner = trunk_under(2, survey)
-  expect inner.loss() < 0 and not report(survey).contains("Caution")
-  expect report(survey, under_bark: inner).contains("{inner.loss()}%, with 2 taken off\nCaution ")
-}
-
-test "the loss under the bark is never above the cautious one, or at a limit that it's under" (
-  trunk: Trunk,
-  depth: Depth,
-  margin: Tenths,
-) {
-  set_time_limit(120s)
-  survey = trunk.survey()
-  inner = trunk_under(depth.bark, survey) catch _ { return }
-  criteria = Criteria { limit: (inner.loss() + strength.Percent.units(margin)).clamp(0.1, 100) }
-  text = report(survey, criteria, inner)
-  lines = text.lines().map(line => Text(line))
-  some([lost, _]) = numbers_after("Under the bark", lines) else panic("there's a loss and a length")
-  some([cautious, _]) = numbers_after("Cautious loss", lines) else panic("there are two losses")
-  expect cautious >= lost
-  expect lost < F64(criteria.limit) or not text.contains("under the limit")
-}
-
-// The cautious loss, and the loss as measured.
-fn losses_in(text: Str) -> (F64, F64) {
-  some([cautious, measured]) = numbers_after("Cautious loss", text.lines().map(line => Text(line)))
-    else panic("there are two losses")
-  (cautious, measured)
-}
-
-fn advice_in(text: Str) -> Text? {
-  Text(try text.lines().first_where(line => line.starts_with("Drill next")))
-}
-
-test "a thin gap that's all bark isn't a place to drill" {
-  survey = survey_of(every_step(60, angle => if angle <= 60 { "30 1" } else { "30 15" }))
-  criteria = Criteria { limit: 100, tolerance: 15 }
-  expect advice_in(report(survey, criteria)) == "Drill next         at 30.0°, 90.0°, 330.0°"
-  expect advice_in(report(survey, criteria, trunk_under(1, survey)))
-    == "Drill next         at 90.0°, 330.0°"
-}
-
-test "with a bark, the judgment is the worse of those without it and with it subtracted by hand" (
-  trunk: Trunk,
-  depth: Depth,
-  overread: Overread,
-  limit: judgment.Limit,
-) {
-  set_time_limit(120s)
-  survey = trunk.survey()
-  inner = trunk_under(depth.bark, survey) catch _ { return }
-  criteria = Criteria { limit, tolerance: overread.tolerance }
-  text = report(survey, criteria, inner)
-  plain = report(survey, criteria)
-  by_hand = report(survey_of_rows(trunk.rows_under(depth.bark)), criteria)
-  expect losses_in(text).0 == max(losses_in(plain).0, losses_in(by_hand).0)
-  expect losses_in(text).1 == max(losses_in(plain).1, losses_in(by_hand).1)
-
-  (over, under) = ("at or over the limit", "under the limit")
-  expect text.contains(over) == (plain.contains(over) or by_hand.contains(over))
-  expect text.contains(under) == (plain.contains(under) and by_hand.contains(under))
-  if text.contains("undecided") and by_hand.contains("undecided") {
-    expect advice_in(text) == advice_in(by_hand)
-  }
-
-  expect text.cut_text("\nReadings").1 == plain.cut_text("\nReadings").1
 }

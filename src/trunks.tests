@@ -74,6 +74,9 @@ pub table Depth | bark: Bark {
   whole         | 15
 }
 
+// How many tenths of a point a limit is above a loss, so that the two are often equal or close.
+pub type Margin = Int where -2 <= it <= 20
+
 // Readings that are always accepted: the first is sound, and a wound keeps a radius that's needed.
 pub fn Trunk.rows(self) -> List<Row> {
   var rows = List<Row>(), at = 0, last_radius_at = 0
