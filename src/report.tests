@@ -1,8 +1,10 @@
-import ./polygon_model { Shape }
-import ./report_text { lines_in, losses_in, numbers_after, numbers_in }
-import ./rows { file_of }
-import ./samples { nearly_solid, oak, one_ridge }
-import ./trunks { Margin, Overread, Trunk, every_step, survey_of }
+// The plain report, with no limit and no bark.
+import ./report_text { lines_in }
+import ./samples { nearly_solid }
+import ./trunks { every_step, survey_of }
+
+type Radius = Int where 30 <= it <= 45
+type Percent = Int where 20 <= it <= 100
 
 fn lines_of(text: Str) -> List<Text> { lines_in(report(survey_of(text))) }
 
@@ -59,9 +61,6 @@ test "so does a loss below zero that's only in the table" {
   expect lines.any(line => line.starts_with("Caution"))
 }
 
-type Radius = Int where 30 <= it <= 45
-type Percent = Int where 20 <= it <= 100
-
 // A small hollow in an uneven trunk often moves the balance point toward the farthest wood.
 test "there's a caution just when the report shows a loss below zero, wherever that is" (
   radii: [Radius; 6],
@@ -100,77 +99,6 @@ test "each wound is listed with its own width" {
   lines =
     lines_of(every_step(30, angle => if angle is 60 | 180 | 210 { "30 open" } else { "30 6" }))
   expect lines.has("Open wounds        45.0° to 75.0°, 165.0° to 225.0°")
-}
-
-fn is_same_angle(a: F64, b: F64) -> Bool { (a - b + 180).floor_mod(360).is_near(180, 0.051) }
-
-// The models of a trunk's wood and of its outline.
-data Models { wood: Shape, solid: Shape }
-
-fn Models.lost(self, toward: F64) -> F64 {
-  100 * (1 - @wood.modulus(toward) / @solid.modulus(toward))
-}
-
-// A modulus is printed to four digits, and a loss to a tenth of a point.
-fn Models.expect_figures(self, toward: F64, modulus: F64, solid_modulus: F64, lost: F64) {
-  expect @wood.agrees_with(modulus, toward, rounding: 0.0005)
-  expect @solid.agrees_with(solid_modulus, toward, rounding: 0.0005)
-  expect lost.is_near(@lost(toward), 0.06)
-}
-
-test "the printed figures are the polygon model's, at the printed angles" (trunk: Trunk) {
-  set_time_limit(120s)
-  rows = trunk.rows()
-  models = Models { wood: Shape.of_wood(rows), solid: Shape.if_solid(rows) }
-  lines = lines_of(file_of(rows))
-
-  some([lost]) = numbers_after("Strength lost", lines) else panic("there's a loss")
-  some([modulus, solid_modulus]) =
-    numbers_after("Section modulus", lines) else panic("there are moduli")
-  if numbers_after("Weakest direction", lines) is some([toward, away]) {
-    models.expect_figures(toward, modulus, solid_modulus, lost)
-    expect is_same_angle(away, toward + 180)
-    some([axis, other_end]) = numbers_after("Bending axis", lines) else panic("there's an axis")
-    expect (axis - toward).abs().is_near(90, 0.001) and is_same_angle(other_end, axis + 180)
-  } else {
-    for toward in 0..180 by 5 {
-      expect (models.wood.modulus(F64(toward)) / modulus).is_near(1, 0.0011)
-    }
-  }
-
-  var greatest = lost
-  if numbers_after("Greatest loss", lines) is some([most, toward, away]) {
-    expect most > lost
-      and most.is_near(models.lost(toward), 0.06)
-      and is_same_angle(away, toward + 180)
-    greatest = most
-  }
-
-  for toward in 0..180 by 5 { expect models.lost(F64(toward)) < greatest + 0.06 }
-
-  top = lines.find_where(line => line.starts_with("Bending toward")) else panic("there's a table")
-  for index in 0..12 {
-    [toward, away, row_modulus, row_solid, row_lost] =
-      numbers_in(lines[top + 1 + index]) else panic("a row has five numbers")
-    expect toward == F64(index * 15) and away == toward + 180
-    models.expect_figures(toward, row_modulus, row_solid, row_lost)
-    expect modulus <= row_modulus
-  }
-
-  expect lines[top + 13] == ""
-
-  some([share]) = numbers_after("Sound wood", lines) else panic("there's an area")
-  expect share.is_near(100 * models.wood.area / models.solid.area, 0.06)
-  (east, north) = models.wood.balance()
-  if numbers_after("Balance point", lines) is some([distance, toward]) {
-    // The angle is printed to a tenth of a degree.
-    miss = (distance * toward.to_radians().sin() - east).hypot(
-      distance * toward.to_radians().cos() - north
-    )
-    expect miss < 0.001 + distance * 0.0011
-  } else {
-    expect east.hypot(north) < 0.007
-  }
 }
 
 // Three equal cracks leave the wood equally strong every way, but two of them are in ribs, so
@@ -242,121 +170,4 @@ test "the modulus that's shown is the lowest, though another direction gives the
 
   expect lines.has("    0° or 180°    47098     50235  6.2%")
   expect lines.has("   90° or 270°    47117     50258  6.2%")
-}
-
-// The paragraph comes just before the details, and all the rest is as it is without a limit.
-fn expect_paragraph(text: Str, criteria: Criteria, paragraph: [Str]) {
-  survey = survey_of(text)
-  expect report(survey, criteria)
-    == report(survey).replace("\n\nReadings", "\n\n{paragraph.join("\n")}\n\nReadings")
-}
-
-test "the greatest loss reaches the limit, though the first line's doesn't" {
-  expect_paragraph(oak, Criteria { limit: 56.5, tolerance: 0.50 }, [
-    "Limit              56.5%, with a tolerance of 0.5",
-    "Cautious loss      69.9%, against 56.5% as measured",
-    "Verdict            at or over the limit",
-  ])
-}
-
-test "an off-center cavity is undecided, with three places to drill" {
-  text = "30 40 12\n90 40 22.7\n150 40 29.3\n210 40 29.3\n270 40 22.7\n330 40 12\n"
-  expect_paragraph(text, Criteria { limit: 20 }, [
-    "Limit              20%, with a tolerance of 0",
-    "Cautious loss      22.2%, against 18.4% as measured",
-    "Verdict            undecided",
-    "Drill next         at 0.0°, 60.0°, 300.0°",
-  ])
-}
-
-test "the thinnest gap is the first place to drill, though its ends are equal" {
-  text = "0 30 3.3\n60 30 3.3\n120 30 15.8\n180 30 22.4\n240 30 22.4\n300 30 15.8\n"
-  expect_paragraph(text, Criteria { limit: 52 }, [
-    "Limit              52%, with a tolerance of 0",
-    "Cautious loss      58.0%, against 44.9% as measured",
-    "Verdict            undecided",
-    "Drill next         at 30.0°, 90.0°, 330.0°",
-  ])
-}
-
-test "of equally thin gaps it's the first from north, and a narrow one isn't thin" {
-  text = "10 30 7\n60 30 20\n110 30 4\n129 30 4\n180 30 21\n"
-    + "220 30 6\n260 30 8\n305 30 18\n350 30 7\n"
-  expect_paragraph(text, Criteria { limit: 40 }, [
-    "Limit              40%, with a tolerance of 0",
-    "Cautious loss      51.5%, against 23.4% as measured",
-    "Verdict            undecided",
-    "Drill next         at 0.0°, 154.5°, 85.0°",
-  ])
-}
-
-test "a cautious loss that's just at the limit isn't under it" {
-  text = "0 30 9\n60 30 9\n120 30 9\n180 30 9\n240 30 9\n300 30 9\n"
-  expect_paragraph(text, Criteria { limit: 28.9, tolerance: 1 }, [
-    "Limit              28.9%, with a tolerance of 1",
-    "Cautious loss      28.9%, against 24.0% as measured",
-    "Verdict            undecided",
-    "Drill next         no gap stands out",
-  ])
-}
-
-test "solid gaps stay solid in a trunk that's under the limit" {
-  text = "0 30 30\n45 48 48\n90 32 32\n135 31 18\n180 30 14\n225 31 19\n270 33 33\n315 46 46\n"
-  expect_paragraph(text, Criteria { limit: 33.0, tolerance: 1 }, [
-    "Limit              33%, with a tolerance of 1",
-    "Cautious loss      11.2%, against 5.4% as measured",
-    "Verdict            under the limit",
-  ])
-}
-
-test "with a wound beside every drilling, the cautious section has no wood" {
-  text = "30 30 15\n80  open\n130 30 15\n170 30 open\n230 30 15\n"
-    + "270 24 open\n300 30 15\n340 30 open\n"
-  expect_paragraph(text, Criteria { limit: 100 }, [
-    "Limit              100%, with a tolerance of 0",
-    "Cautious loss      100.0%, against 57.0% as measured",
-    "Verdict            undecided",
-    "Drill next         at 200.0°, 5.0°, 55.0°",
-  ])
-}
-
-test "the cautious loss isn't below the measured one, though a ridge is gone" {
-  expect_paragraph(one_ridge, Criteria { limit: 50 }, [
-    "Limit              50%, with a tolerance of 0",
-    "Cautious loss      37.1%, against 37.1% as measured",
-    "Verdict            under the limit",
-  ])
-}
-
-test "the limit's paragraph comes after a caution" {
-  survey = survey_of(nearly_solid)
-  expect report(survey, Criteria { limit: 20 }).contains("made the tree safer.\n\nLimit  ")
-}
-
-test "no loss in the report is above the cautious one, or reaches a limit that it's under" (
-  trunk: Trunk,
-  overread: Overread,
-  margin: Margin,
-) {
-  set_time_limit(120s)
-  survey = trunk.survey()
-  var losses = List<strength.Percent>()
-  for line in report(survey).lines() {
-    if line.starts_with("Sound wood") { continue }
-    losses.append(
-      line.words()
-        .filter_map(word => strength.Percent.read(try word.trim_suffix(",").strip_suffix("%")))
-    )
-  }
-
-  expect losses.size >= 13
-  greatest = losses.max() else panic("there are losses")
-  limit = (greatest + strength.Percent.units(margin)).clamp(0.1, 100)
-  text = report(survey, Criteria { limit, tolerance: overread.tolerance })
-  (cautious, measured) = losses_in(text)
-  expect measured == F64(greatest) and cautious >= measured
-  expect text.contains("at or over the limit") == (greatest >= limit)
-  expect text.contains("under the limit") == (cautious < F64(limit))
-  expect text.contains("Drill next") == text.contains("undecided")
-  expect not text.replace("made the tree safer", "").contains("safe")
 }
