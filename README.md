@@ -196,10 +196,11 @@ These hold for any run that doesn't crash:
   and just to that. Every other radius is used as it's written.
 - Every tenth of a degree is tried, for both the sound wood and the solid outline. The "Section
   modulus" line begins with the sound wood's lowest modulus in those directions.
-- The weakest direction is "any" exactly when all the moduli that were found in comparing the
-  directions are within 0.05%. The one that's used is then the one that has lost the most of all.
-- Otherwise, wherever directions are taken to be equally weak, each modulus that was found there is
-  within 0.001% of the lowest that was found anywhere.
+- To compare directions, the program works out a second set of moduli, between the tenths too. The
+  weakest direction is "any" exactly when all of those are within 0.05%, and the loss is then the
+  greatest in any direction that was tried.
+- Otherwise, wherever directions are taken to be equally weak, each modulus of that second set is
+  within 0.001% of its lowest.
 - Of the tenths of a degree that stand for those directions, the one with the lowest modulus is
   named, unless another has lost over 0.01 of a point more. Then it's the one that has lost the
   most.
